@@ -1,0 +1,81 @@
+// One half of a pair in the queue: what their papers say, who they're really bonded to, and which
+// habits have leaked across.
+import ./cast { Character }
+import ./traits { Habit, Topic }
+
+// Which partner a borrowed habit came from.
+pub type Source = nobody | bonded | on_paper | earlier
+
+// A borrowed habit isn't stored. Only its source is, so there's no way to make one up.
+pub data Applicant {
+  who: Character,
+  // They come to the desk with this partner, who is a former one if there has been a swap.
+  on_paper: Character,
+  bonded: Character,
+  // A partner from years ago, whom the papers declare.
+  earlier: Character? = none,
+  // There's a source for each topic, in the topics' order.
+  sources: [Source; 3] = [:nobody, :nobody, :nobody],
+}
+
+pub fn Applicant.has_swapped(self) -> Bool { @bonded != @on_paper }
+
+// The borrowed habit that comes to light when the clerk looks into this topic.
+pub fn Applicant.shows(self, topic: Topic) -> Habit? {
+  // Every borrowed habit comes from a real present or former partner.
+  claim if result is some(habit) {
+    @bonded.has(habit) or @on_paper.has(habit) or (@earlier is some(former) and former.has(habit))
+  }
+
+  match @sources[Int(topic)] {
+    :nobody => none
+    :bonded => @bonded.habit(topic)
+    :on_paper => @on_paper.habit(topic)
+    :earlier => (try @earlier).habit(topic)
+  }
+}
+
+// The partner in the papers who has this habit, and so accounts for it.
+pub fn Applicant.alibi(self, habit: Habit) -> Character? {
+  claim (result is none)
+    == not (@on_paper.has(habit) or (@earlier is some(former) and former.has(habit)))
+  claim if result is some(partner) {
+    partner.has(habit) and (partner == @on_paper or @earlier == partner)
+  }
+
+  if @on_paper.has(habit) { return @on_paper }
+  former = try @earlier
+  if former.has(habit) { former } else { none }
+}
+
+// A clue is a borrowed habit that the papers don't account for.
+pub fn Applicant.clue(self, topic: Topic) -> Habit? {
+  // A clue never points at someone who is faithful, and it always fits the secret partner.
+  claim if result is some(habit) { @has_swapped() and @bonded.has(habit) }
+
+  habit = try @shows(topic)
+  if @alibi(habit) is none { habit } else { none }
+}
+
+pub fn Applicant.has_clue(self) -> Bool { Topic.all.any(topic => @clue(topic) is not none) }
+
+// Whether all of this applicant's clues could have come from the suspect.
+pub fn Applicant.clues_fit(self, suspect: Character) -> Bool {
+  Topic.all.all(topic => if @clue(topic) is some(habit) { suspect.has(habit) } else { true })
+}
+
+test "a habit from a declared partner is no clue" {
+  agatha = Applicant {
+    who: :agatha,
+    on_paper: :cat,
+    bonded: :toad,
+    earlier: :hedgehog,
+    sources: [:bonded, :bonded, :earlier],
+  }
+
+  expect Topic.all.map(topic => agatha.shows(topic)) == [:blinks, :herons, :cream]
+
+  // Cats blink slowly too, so only the herons give her away.
+  expect Topic.all.map(topic => agatha.clue(topic)) == [none, :herons, none]
+  expect cast.all_of(:animal).filter(who => agatha.clues_fit(who)) == [:toad, :adder]
+}

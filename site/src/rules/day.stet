@@ -1,0 +1,81 @@
+// One day's queue. A Day can only be made by `Day.of`, which refuses any that isn't fair.
+import ./applicant { Applicant }
+import ./cast { Character, Pair }
+import ./traits { Topic }
+
+pub type Day { pub readonly applicants: Map<Character, Applicant> }
+  // Papers and bonds both join one witch and one animal in the queue, and both halves agree.
+  claim every who, applicant in @applicants {
+    applicant.who == who and is_matched(@applicants, applicant)
+  }
+  // Each swap leaves clues, on one half or the other, that fit nobody else in the queue.
+  claim every _, applicant in @applicants { is_traceable(@applicants, applicant) }
+
+pub fn Day.of(take applicants: Map<Character, Applicant>) -> Day? {
+  claim if result is some(day) { identical(day.applicants, applicants) }
+
+  if not applicants.all((who, it) => it.who == who and is_matched(applicants, it)) { return none }
+  if not applicants.all((_, it) => is_traceable(applicants, it)) { return none }
+  Day { applicants }
+}
+
+fn is_matched(all: Map<Character, Applicant>, applicant: Applicant) -> Bool {
+  on_paper = all.get(applicant.on_paper) else return false
+  bonded = all.get(applicant.bonded) else return false
+
+  on_paper.on_paper == applicant.who
+    and applicant.on_paper.kind != applicant.who.kind
+    and bonded.bonded == applicant.who
+    and applicant.bonded.kind != applicant.who.kind
+}
+
+fn is_traceable(all: Map<Character, Applicant>, applicant: Applicant) -> Bool {
+  if not applicant.has_swapped() { return true }
+  partner = all.get(applicant.bonded) else return false
+  names_partner(all, applicant) or names_partner(all, partner)
+}
+
+fn names_partner(all: Map<Character, Applicant>, applicant: Applicant) -> Bool {
+  applicant.has_clue()
+    and all.all((who, _) => who == applicant.bonded or not applicant.clues_fit(who))
+}
+
+pub fn Day.has(self, who: Character) -> Bool { @applicants.has(who) }
+
+pub fn Day.applicant(self, who: Character) -> Applicant {
+  require @has(who)
+
+  @applicants.get(who) else panic("they aren't in today's queue")
+}
+
+pub fn Day.is_on_paper(self, pair: Pair) -> Bool {
+  @applicants.get(pair.witch) is some(witch) and witch.on_paper == pair.animal
+}
+
+pub fn Day.is_secret(self, pair: Pair) -> Bool {
+  @applicants.get(pair.witch) is some(witch) and witch.has_swapped() and witch.bonded == pair.animal
+}
+
+// The pairs as their papers have them, in the order that they stand in the queue.
+pub fn Day.queue(self) -> List<Pair> { @witches().map(it => it.who.paired_with(it.on_paper)) }
+
+// The pairs that have formed on the quiet.
+pub fn Day.secrets(self) -> List<Pair> {
+  @witches().filter(it => it.has_swapped()).map(it => it.who.paired_with(it.bonded))
+}
+
+fn Day.witches(self) -> List<Applicant> { @applicants.values().filter(it => it.who.kind == :witch) }
+
+// Whether the clerk, by questioning `who`, can find habits that their papers don't account for,
+// and that nobody in the queue but `partner` has all of.
+pub spec fn Day.gives_away(self, who: Character, partner: Character) -> Bool {
+  applicant = @applicants.get(who) else return false
+
+  (any topic: Topic { applicant.clue(topic) is not none })
+    and (every suspect, _ in @applicants { applicant.clues_fit(suspect) == (suspect == partner) })
+}
+
+pub proof fn each_swap_leaves_a_clue(day: Day, pair: Pair) {
+  require day.is_secret(pair)
+  claim day.gives_away(pair.witch, pair.animal) or day.gives_away(pair.animal, pair.witch)
+}

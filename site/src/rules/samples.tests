@@ -1,0 +1,39 @@
+// A small day, made by hand, for other tests to share.
+import ./applicant { Applicant }
+import ./cast { Character }
+import ./day { Day }
+
+// Agatha and Bryony have traded the toad and the cat. Hester is faithful to her adder, though she
+// still has a habit of a goat that she once kept.
+pub fn sample_applicants() -> Map<Character, Applicant> {
+  applicants = [
+    Applicant {
+      who: :agatha,
+      on_paper: :toad,
+      bonded: :cat,
+      sources: [:bonded, :bonded, :on_paper],
+    },
+    Applicant {
+      who: :toad,
+      on_paper: :agatha,
+      bonded: :bryony,
+      sources: [:nobody, :bonded, :nobody],
+    },
+    Applicant { who: :bryony, on_paper: :cat, bonded: :toad, sources: [:nobody, :bonded, :nobody] },
+    Applicant { who: :cat, on_paper: :bryony, bonded: :agatha },
+    Applicant {
+      who: :hester,
+      on_paper: :adder,
+      bonded: :adder,
+      earlier: :goat,
+      sources: [:bonded, :earlier, :nobody],
+    },
+    Applicant { who: :adder, on_paper: :hester, bonded: :hester },
+  ]
+
+  Map.of(applicants, it => (it.who, it))
+}
+
+pub fn sample_day() -> Day {
+  Day.of(sample_applicants()) else panic("the sample isn't fair")
+}
