@@ -1,0 +1,97 @@
+// How a year goes for someone, with a partner or alone, and why they might have wanted a change.
+import ./cast { Character, Pair }
+import ./traits { Temper }
+
+pub type Hearts = Int where 0 <= it <= 4
+
+pub type Harmony = grates | rubs_along | suits
+
+// Each temper suits one temper and grates on one.
+pub table harmony(one: Temper, other: Temper) -> Harmony {
+  :fiery  | :gentle => :suits
+  :gentle | :fiery  => :suits
+  :merry  | :merry  => :suits
+  :aloof  | :aloof  => :suits
+  :fiery  | :fiery  => :grates
+  :gentle | :gentle => :grates
+  :merry  | :aloof  => :grates
+  :aloof  | :merry  => :grates
+  _       | _       => :rubs_along
+}
+
+claim every one: Temper {
+  every other: Temper { harmony(one, other) == harmony(other, one) }
+}
+
+pub table harmony_hearts(harmony: Harmony) -> Hearts {
+  :grates     => 0
+  :rubs_along => 1
+  :suits      => 2
+}
+
+pub table solitude_hearts(temper: Temper) -> Hearts {
+  :aloof            => 2
+  :fiery            => 1
+  :gentle or :merry => 0
+}
+
+pub fn is_need_met(who: Character, partner: Character) -> Bool {
+  claim result == (partner.gifts[0] == who.need or partner.gifts[1] == who.need)
+
+  partner.gifts.has(who.need)
+}
+
+// A need that a partner meets is worth two hearts, and one that's scraped by alone is worth one.
+// Temper supplies up to two more.
+pub fn hearts(who: Character, partner: Character?) -> Hearts {
+  claim if partner is some(other) {
+    spec tempers = harmony(who.temper, other.temper)
+
+    (result == 4) == (is_need_met(who, other) and tempers == :suits)
+      and (result == 0) == (not is_need_met(who, other) and tempers == :grates)
+      and (if is_need_met(who, other) { result >= 2 } else { result <= 2 })
+  }
+
+  // Turning someone away is never the best that could happen to them.
+  claim if partner is none { result < 4 }
+
+  match partner {
+    some(other) => {
+      for_need = if is_need_met(who, other) { 2 } else { 0 }
+      for_need + harmony_hearts(harmony(who.temper, other.temper))
+    }
+    none => {
+      for_need = if who.need.can_be_had_alone { 1 } else { 0 }
+      for_need + solitude_hearts(who.temper)
+    }
+  }
+}
+
+pub fn hearts_together(pair: Pair) -> Int {
+  hearts(pair.witch, pair.animal) + hearts(pair.animal, pair.witch)
+}
+
+pub fn hearts_apart(pair: Pair) -> Int { hearts(pair.witch, none) + hearts(pair.animal, none) }
+
+pub type Motive = need | quarrel | kindred | whim
+
+// Why `who` left `former` for `present`.
+pub fn motive(who: Character, former: Character, present: Character) -> Motive {
+  // Nobody gives a reason that isn't so.
+  claim if result == :need { is_need_met(who, present) and not is_need_met(who, former) }
+  claim if result == :quarrel {
+    harmony(who.temper, former.temper) == :grates and harmony(who.temper, present.temper) != :grates
+  }
+
+  claim if result == :kindred { harmony(who.temper, present.temper) == :suits }
+
+  // Whoever is better off for the swap can say why.
+  claim if hearts(who, present) > hearts(who, former) { result != :whim }
+
+  was = harmony(who.temper, former.temper)
+  now = harmony(who.temper, present.temper)
+  if is_need_met(who, present) and not is_need_met(who, former) { return :need }
+  if was == :grates and now != :grates { return :quarrel }
+  if now == :suits and was != :suits { return :kindred }
+  :whim
+}
