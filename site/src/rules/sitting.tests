@@ -1,0 +1,52 @@
+import ./samples { sample_day }
+
+const on_paper = Pair { witch: :agatha, animal: :toad }
+const secret = Pair { witch: :agatha, animal: :cat }
+
+fn accuse(who: Character, topic: Topic, suspect: Character) -> List<Move> {
+  [:ask(who, :habit(topic)), :challenge(Challenge { who, topic, suspect })]
+}
+
+test "the right suspect for a clue brings a confession, for both halves" {
+  sitting = replay(sample_day(), accuse(:agatha, :fear, :cat))
+  expect sitting.confessed_pair(:agatha) == secret and sitting.confessed_pair(:cat) == secret
+  expect sitting.confessed_pair(:toad) is none and sitting.complaints.size == 0
+}
+
+test "a habit that the papers account for brings a complaint, even with the right suspect" {
+  day = sample_day()
+  expect judge(day.applicant(:agatha), :manner, :cat) == :accounted_for(:toad)
+  expect judge(day.applicant(:hester), :fear, :cat) == :accounted_for(:goat)
+
+  sitting = replay(day, accuse(:agatha, :manner, :cat))
+  expect sitting.uncovered.size == 0 and sitting.complaints.size == 1
+}
+
+test "the same wrong suspect, named twice, is one complaint" {
+  sitting = replay(sample_day(), accuse(:bryony, :fear, :adder) + accuse(:bryony, :fear, :adder))
+  expect sitting.uncovered.size == 0 and sitting.complaints.size == 1
+}
+
+test "a habit can't be challenged before it has been noted" {
+  sitting = replay(sample_day(), accuse(:agatha, :fear, :cat)[1..])
+  expect sitting.uncovered.size == 0 and sitting.complaints.size == 0
+}
+
+test "a new pairing is registered only once it's uncovered, and both halves are free" {
+  var sitting = replay(sample_day(), [:stamp(secret), :stamp(on_paper)])
+  for move in accuse(:agatha, :fear, :cat) + [:stamp(secret)] { sitting.play(move) }
+  expect sitting.register.pairs == [on_paper]
+
+  sitting.play(:strike(on_paper))
+  sitting.play(:stamp(secret))
+  expect sitting.register.pairs == [secret]
+}
+
+test "nothing is stamped while the office is closed" {
+  expect replay(sample_day(), [:close, :stamp(on_paper)]).register.pairs == []
+  expect replay(sample_day(), [:close, :reopen, :stamp(on_paper)]).register.pairs == [on_paper]
+}
+
+test "no moves at all, as from a damaged save, can cause a panic" (moves: List<Move>) {
+  expect replay(sample_day(), moves).register.pairs.size <= 3
+}
