@@ -1,0 +1,110 @@
+// What comes of the register, a year later.
+import ./cast { Character, Pair }
+import ./day { Day }
+import ./fortune
+import ./register { Register }
+import ./sitting { Sitting }
+
+// A witch writes for herself and her animal, and anyone who was left alone writes for themselves.
+pub data Household { key writer: Character, partner: Character? }
+
+pub fn Household.has(self, who: Character) -> Bool { @writer == who or @partner == who }
+
+pub fn Household.hearts(self) -> Int {
+  for_partner = if @partner is some(partner) { fortune.hearts(partner, @writer) } else { 0 }
+  fortune.hearts(@writer, @partner) + for_partner
+}
+
+pub fn households(sitting: Sitting) -> List<Household> {
+  // Everyone in the queue is in one letter, with the partner that the register gives them.
+  claim every who, _ in sitting.day.applicants {
+    any home in result { home.has(who) }
+  }
+
+  claim every i in 0..result.size {
+    every j in 0..i {
+      every who: Character { not (result[i].has(who) and result[j].has(who)) }
+    }
+  }
+
+  claim every home in result {
+    sitting.day.has(home.writer) and home.partner == sitting.register.partner_of(home.writer)
+  }
+
+  var homes = List<Household>()
+  for writer, _ in sitting.day.applicants {
+    invariant every home in homes {
+      sitting.day.has(home.writer)
+        and not _rest.has(home.writer)
+        and home.partner == sitting.register.partner_of(home.writer)
+        and writes(sitting.register, home.writer)
+    }
+
+    invariant every i in 0..homes.size {
+      every j in 0..i { homes[i].writer != homes[j].writer }
+    }
+
+    invariant every who, _ in sitting.day.applicants {
+      _rest.has(who)
+        or not writes(sitting.register, who)
+        or (any home in homes { home.writer == who })
+    }
+
+    if writes(sitting.register, writer) {
+      homes.push(Household { writer, partner: sitting.register.partner_of(writer) })
+    }
+  }
+
+  prove every who, _ in sitting.day.applicants {
+    any home in homes { home.has(who) }
+  } by {
+    if not writes(sitting.register, who) { has_a_writer(sitting, who) }
+  }
+
+  homes
+}
+
+// An animal that doesn't write has a witch in the queue to write for it.
+proof fn has_a_writer(sitting: Sitting, who: Character) {
+  require not writes(sitting.register, who)
+  claim sitting.register.partner_of(who) is some(witch)
+    and witch.kind == :witch
+    and sitting.day.has(witch)
+    and sitting.register.partner_of(witch) == who
+}
+
+fn writes(register: Register, who: Character) -> Bool {
+  who.kind == :witch or register.partner_of(who) is none
+}
+
+pub fn total_hearts(sitting: Sitting) -> Int { households(sitting).sum(home => home.hearts()) }
+
+// The most hearts that any register of old and new pairings could bring.
+pub fn most_hearts(day: Day) -> Int {
+  all_alone = day.applicants.keys().sum(who => fortune.hearts(who, none))
+  all_alone + best_gain(day.queue() + day.secrets(), Register())
+}
+
+// The most that could be gained by adding some of these pairs to the register.
+fn best_gain(pairs: [Pair], register: Register) -> Int {
+  pair = pairs.first() else return 0
+  without = best_gain(pairs[1..], register)
+  if not register.has_room_for(pair) { return without }
+
+  var fuller = copy register
+  fuller.enter(pair)
+  gain = fortune.hearts_together(pair) - fortune.hearts_apart(pair)
+  max(without, gain + best_gain(pairs[1..], fuller))
+}
+
+// The Registrar awards a seal for each part of the job that was done perfectly.
+pub type Seal = sharp_eye | light_touch | kind_heart
+
+pub fn has_earned(sitting: Sitting, seal: Seal) -> Bool {
+  match seal {
+    :sharp_eye => sitting.uncovered.size == sitting.day.secrets().size
+    // Nobody complains about a clerk who does nothing, but that earns no seal.
+    :light_touch => sitting.complaints.size == 0 and sitting.uncovered.size > 0
+    :kind_heart => total_hearts(sitting) == most_hearts(sitting.day)
+  }
+}

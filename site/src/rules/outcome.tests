@@ -1,0 +1,60 @@
+import ./deal
+import ./samples { sample_day }
+import ./sitting { Challenge, Move, replay }
+import ./traits { Topic }
+
+// Puts every habit to its owner's real partner, as long as it's a clue.
+fn uncover_all(day: Day) -> List<Move> {
+  var moves = List<Move>()
+  for who, applicant in day.applicants {
+    for topic in Topic.all.filter(it => applicant.clue(it) is not none) {
+      moves.push(:ask(who, :habit(topic)))
+      moves.push(:challenge(Challenge { who, topic, suspect: applicant.bonded }))
+    }
+  }
+
+  moves
+}
+
+test "those who are left out of the register write alone" {
+  day = sample_day()
+  done = replay(day, uncover_all(day) + [:stamp(Pair { witch: :agatha, animal: :cat })])
+  expect households(done).map(home => (home.writer, home.partner, home.hearts())) == [
+    (:agatha, :cat, 6), (:toad, none, 1), (:bryony, none, 1), (:hester, none, 2), (:adder, none, 2),
+  ]
+
+  expect total_hearts(done) == 12
+}
+
+test "the seals are earned separately" {
+  day = sample_day()
+  stamps = (day.secrets() + [day.queue()[2]]).map(pair => Move.stamp(pair))
+  perfect = replay(day, uncover_all(day) + stamps)
+
+  // Agatha and the cat have 6 hearts, Bryony and the toad 4, and Hester and the adder 8.
+  expect most_hearts(day) == 18
+  expect Seal.all.map(seal => has_earned(perfect, seal)) == [true, true, true]
+  expect Seal.all.map(seal => has_earned(Sitting(day), seal)) == [false, false, false]
+
+  slip = Challenge { who: :hester, topic: :fear, suspect: :cat }
+  rude = replay(day, uncover_all(day) + [:ask(:hester, :habit(:fear)), :challenge(slip)])
+  expect Seal.all.map(seal => has_earned(rude, seal)) == [true, false, false]
+}
+
+test "the most hearts are what the best of all possible stampings brings" {
+  day = deal.deal(each(1..=12))
+  start = replay(day, uncover_all(day))
+  pairs = day.queue() + day.secrets()
+
+  var best = 0
+  for choice in 0..(1 << pairs.size) {
+    var done = copy start
+    for i, pair in pairs {
+      if ((choice >> i) & 1) == 1 { done.play(:stamp(pair)) }
+    }
+
+    best = max(best, total_hearts(done))
+  }
+
+  expect most_hearts(day) == best
+}
