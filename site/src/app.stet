@@ -1,10 +1,12 @@
-import ./art/portrait { Portrait }
-import ./rules/cast { Character }
+import ./screens/desk { Desk }
+import ./screens/queue { Queue }
 
 view Page() {
-  <main class="row">
-    for who in Character.all {
-      <div style.width="190px"><Portrait who={who}/></div>
-    }
-  </main>
+  <div class="office light">
+    <header class="masthead"><h1>"The Registry of Familiars"</h1></header>
+    <main>
+      <Queue/>
+      <div class="floor"><Desk/></div>
+    </main>
+  </div>
 }

@@ -1,0 +1,116 @@
+/* The queue. */
+.queue {
+  display: flex;
+  gap: 0.5rem;
+  margin-block-end: 0.6rem;
+  padding: 0.25rem 0.15rem;
+  overflow-x: auto;
+  border: 0;
+  background: none;
+  box-shadow: none;
+}
+
+.queue [role="tab"] {
+  position: relative;
+  display: grid;
+  flex: 1 0 9.5rem;
+  justify-items: center;
+  gap: 0.1rem;
+  height: auto;
+  padding: 0.4rem 0.5rem 0.25rem;
+  border: 1px solid #ffffff1f;
+  border-radius: 6px;
+  background: var(--wall);
+  box-shadow: none;
+  color: var(--moonlight);
+  font-size: 0.95rem;
+}
+
+.queue [role="tab"]:hover { background: #473760; }
+.queue [role="tab"][aria-selected="true"] { background: var(--paper); color: var(--ink); }
+.ticket-number { position: absolute; inset: 0.25rem auto auto 0.6rem; font-size: 1.2rem; opacity: 0.75; }
+
+/* The desk. */
+.floor { display: grid; grid-template-columns: minmax(0, 1fr) 19.5rem; gap: 1rem; align-items: start; }
+
+.desk {
+  display: grid;
+  grid-template-columns: repeat(2, minmax(0, 1fr));
+  margin: 0;
+  padding: 0;
+  overflow: hidden;
+  border-radius: 10px;
+  background: var(--baize);
+}
+
+.half { display: flex; flex-direction: column; }
+.half > .paper { margin: 0.6rem 0.35rem 0 0.7rem; }
+.half > .paper:last-child { flex: 1; margin-block-end: 0.7rem; }
+.half-animal > .paper { margin-inline: 0.35rem 0.7rem; }
+
+.stage {
+  position: relative;
+  display: flex;
+  flex-direction: row-reverse;
+  align-items: end;
+  height: 14.5rem;
+  overflow: hidden;
+  background: var(--wall);
+}
+
+.half-animal .stage { flex-direction: row; }
+.stage .portrait { position: relative; flex: none; width: min(11.8rem, 42%); margin-block-end: -2px; }
+
+.wall { position: absolute; inset: 0; width: 100%; height: 100%; }
+.half-animal .wall { scale: -1 1; }
+.wall .window { fill: #d9b8a4; }
+.wall .hills { fill: #b0909e; }
+.wall .stars { stroke: #fff8e6; stroke-width: 4; stroke-linecap: round; }
+.wall .bars { fill: none; stroke: #5a4160; stroke-width: 6; }
+.wall .shelf { stroke: #241a33; stroke-width: 6; }
+.wall .ledger-0 { fill: #4b3352; }
+.wall .ledger-1 { fill: #3b3f5c; }
+.wall .ledger-2 { fill: #54434f; }
+.wall .glow { fill: #ffd27a; opacity: 0.16; }
+.wall .flame { fill: #ffcf62; }
+
+.counter {
+  padding: 0.3rem 0.7rem;
+  border-block-start: 4px solid #97643c;
+  background: linear-gradient(#6f4429, #56331f);
+  box-shadow: 0 3px 6px #0006;
+  font-size: 1rem;
+  text-align: end;
+}
+
+.half-animal .counter { text-align: start; }
+
+.counter span {
+  display: inline-block;
+  padding: 0 0.8rem;
+  border-radius: 3px;
+  background: linear-gradient(#f0d489, #cfa54c);
+  color: var(--ink);
+}
+
+/* The papers. */
+.papers dl {
+  display: grid;
+  grid-template-columns: auto minmax(0, 1fr);
+  gap: 0.3rem 0.6rem;
+  align-items: baseline;
+  margin-block-start: 0.3rem;
+  font-size: 0.92rem;
+}
+
+.papers dt { color: var(--faded-ink); font-size: inherit; font-style: italic; }
+.papers .named { --cameo: 1.3rem; flex-direction: row-reverse; margin-block-end: 0.15rem; }
+
+@media (max-width: 68rem) {
+  .floor { grid-template-columns: minmax(0, 1fr); }
+}
+
+@media (max-width: 44rem) {
+  .desk { grid-template-columns: minmax(0, 1fr); }
+  .half > .paper { margin-inline: 0.5rem; }
+}
