@@ -14,6 +14,8 @@ pub live sitting = sittings.replay(@day, @moves)
 // The pair at the desk, which is the first in the queue until the clerk calls another.
 pub live at_desk = @queue.first_where(pair => @called is some(who) and pair.has(who)) else @queue[0]
 
+pub fn play(move: Move) { @moves.push(move) }
+
 pub fn call(who: Character) { @called = who }
 
 // The number on the ticket that `who` holds, counting from 1.

@@ -93,6 +93,49 @@
   color: var(--ink);
 }
 
+.speech { position: relative; flex: 1; align-self: center; padding: 0.4rem 0.7rem; }
+
+.bubble {
+  position: relative;
+  padding: 0.6rem 0.8rem;
+  border-radius: 14px;
+  background: #fffaf0;
+  box-shadow: 0 3px 10px #0007;
+  color: var(--ink);
+  font-size: 1.02rem;
+  line-height: 1.35;
+  animation: appear 0.25s ease-out;
+}
+
+.speech .bubble::after {
+  content: "";
+  position: absolute;
+  inset: calc(50% - 7px) -6px auto auto;
+  width: 14px;
+  height: 14px;
+  background: inherit;
+  rotate: 45deg;
+}
+
+.half-animal .speech .bubble::after { inset-inline: -6px auto; }
+
+/* What the clerk sees isn't speech, so it has no tail. */
+.bubble.seen { border: 1px solid var(--brass); border-radius: 4px; background: var(--night); color: var(--moonlight); font-style: italic; }
+.speech .bubble.seen::after { content: none; }
+
+@keyframes appear { from { opacity: 0; translate: 0 6px; } }
+
+/* The interview. */
+.interview { padding-block: 0.3rem; }
+.question { display: flex; align-items: center; gap: 0.6rem; min-height: 2.35rem; }
+.question + .question { border-block-start: 1px dotted var(--rule); }
+
+.question button { height: auto; min-height: 1.85rem; padding: 0 0.55rem; box-shadow: none; font-size: 0.92rem; }
+.ask { flex: none; justify-content: start; width: 8.7rem; border-color: transparent; background: #4a3865; color: #fff7e4; }
+.ask:hover { background: #604a82; }
+.asked .ask { border-color: var(--rule); background: none; color: var(--faded-ink); }
+.note { flex: 1; color: #23408a; font-style: italic; line-height: 1.15; }
+
 /* The papers. */
 .papers dl {
   display: grid;

@@ -35,6 +35,9 @@ pub fn Applicant.shows(self, topic: Topic) -> Habit? {
   }
 }
 
+// A borrowed habit wears off, unless the present partner keeps it up.
+pub fn Applicant.is_fading(self, habit: Habit) -> Bool { not @bonded.has(habit) }
+
 // The partner in the papers who has this habit, and so accounts for it.
 pub fn Applicant.alibi(self, habit: Habit) -> Character? {
   claim (result is none)

@@ -4,7 +4,11 @@ import ../art/portrait { Portrait }
 import ../art/scenery { Wall }
 import ../office
 import ../rules/applicant { Applicant }
+import ../rules/sitting { Question }
+import ../words/habits
 import ../words/names
+import ../words/talk
+import ./interview { Interview }
 import ./papers { Papers }
 
 pub view Desk() {
@@ -17,13 +21,31 @@ pub view Desk() {
 
 view Half(applicant: Applicant) {
   live who = applicant.who
+  var latest: Question? = none
+
+  fn ask(question: Question) {
+    office.play(:ask(@who, question))
+    @latest = question
+  }
 
   <div class="half half-{@who.kind.name}">
     <div class="stage">
       <Wall/>
       <Portrait who={@who}/>
+      <div class="speech" role="status"><Speech applicant={applicant} question={@latest}/></div>
     </div>
     <h2 class="counter"><span>{names.full_name(@who)}</span></h2>
+    <Interview applicant={applicant} on.ask={ask(value)}/>
     <Papers applicant={applicant}/>
   </div>
+}
+
+view Speech(applicant: Applicant, question: Question?) {
+  live words: Text = match question {
+    none => talk.greeting(applicant.who)
+    some(:home) => talk.about_home(applicant.who)
+    some(:habit(topic)) => habits.account(applicant, topic)
+  }
+
+  <p class="bubble" class.seen={question == Question.habit(:manner)} key={@words}>{@words}</p>
 }

@@ -1,0 +1,33 @@
+import test_tabs { css, open_tab }
+
+with test_tabs
+
+test "an answer is spoken, and noted beside its question" {
+  tab = open_tab("/")
+  expect tab.texts(css(".half-animal .note")) == ["", "", "", ""]
+
+  tab.click("Winifred: Any cravings?")
+  expect tab.has_text(css(".half-animal .bubble"), "Pickles. I got my head stuck in the jar")
+  expect tab.texts(css(".half-animal .note")) == ["", "", "craves pickles", ""]
+  expect tab.texts(css(".half-witch .note")) == ["", "", "", ""]
+
+  for question in ["Watch closely", "Any fears?", "How is home?"] {
+    tab.click("Winifred: {question}")
+  }
+
+  expect tab.texts(css(".half-animal .note"))
+    == ["arches a brow (fading)", "nothing borrowed", "craves pickles", "fiery, and needs water"]
+}
+
+test "notes are kept while another pair is called, but the talk starts afresh" {
+  tab = open_tab("/")
+  tab.click("Hester: Any cravings?")
+  expect tab.has_text(css(".half-witch .bubble"), "The taste is fading")
+
+  tab.click(css(".ticket-names", text: "Isolde & Mudge"))
+  expect tab.has_text(css(".half-witch .bubble"), "Did you like the boats?")
+  expect tab.count(css(".asked")) == 0
+
+  tab.click(css(".ticket-names", text: "Hester & Winifred"))
+  expect tab.texts(css(".asked .note")) == ["craves raw eggs (fading)"]
+}
