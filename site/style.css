@@ -1,5 +1,6 @@
 @import "stet/look";
 @import "./styles/portraits.css";
+@import "./styles/manners.css";
 @import "./styles/desk.css";
 
 @palette { color: #7a2f4b; gray: warm }
@@ -68,3 +69,7 @@ h1, h2, h3 { letter-spacing: 0; }
 
 .habits { display: flex; flex-wrap: wrap; gap: 0.2rem; }
 .habit { padding: 0 0.35rem; border-radius: 3px; background: var(--paper-dark); white-space: nowrap; }
+
+@media (prefers-reduced-motion: reduce) {
+  *, ::before, ::after { animation: none !important; }
+}

@@ -31,7 +31,7 @@ view Half(applicant: Applicant) {
   <div class="half half-{@who.kind.name}">
     <div class="stage">
       <Wall/>
-      <Portrait who={@who}/>
+      <Portrait who={@who} manner={applicant.shows(:manner)}/>
       <div class="speech" role="status"><Speech applicant={applicant} question={@latest}/></div>
     </div>
     <h2 class="counter"><span>{names.full_name(@who)}</span></h2>

@@ -31,3 +31,13 @@ test "notes are kept while another pair is called, but the talk starts afresh" {
   tab.click(css(".ticket-names", text: "Hester & Winifred"))
   expect tab.texts(css(".asked .note")) == ["craves raw eggs (fading)"]
 }
+
+test "a portrait acts out the manner that it has borrowed, and not its own" {
+  tab = open_tab("/")
+  expect tab.attribute(css(".half-witch .stage .portrait"), "data-manner") == "puffs"
+  tab.click("Hester: Watch closely")
+  expect tab.texts(css(".asked .note")) == ["puffs up (fading)"]
+
+  tab.click(css(".ticket-names", text: "Isolde & Mudge"))
+  expect tab.attribute(css(".half-animal .stage .portrait"), "data-manner") is none
+}
