@@ -131,10 +131,13 @@
 .question + .question { border-block-start: 1px dotted var(--rule); }
 
 .question button { height: auto; min-height: 1.85rem; padding: 0 0.55rem; box-shadow: none; font-size: 0.92rem; }
-.ask { flex: none; justify-content: start; width: 8.7rem; border-color: transparent; background: #4a3865; color: #fff7e4; }
+.ask { flex: none; justify-content: start; width: 8.7rem; border: 1px solid transparent; background: #4a3865; color: #fff7e4; }
 .ask:hover { background: #604a82; }
-.asked .ask { border-color: var(--rule); background: none; color: var(--faded-ink); }
+.asked .ask { border: 1px solid var(--rule); background: none; color: var(--faded-ink); }
 .note { flex: 1; color: #23408a; font-style: italic; line-height: 1.15; }
+.note.secret { color: var(--wax); font-weight: 700; }
+.whose { border: 1px solid var(--wax); background: none; color: var(--wax); }
+.whose:hover { background: var(--wax); color: white; }
 
 /* The papers. */
 .papers dl {

@@ -5,6 +5,7 @@ import ../art/scenery { Wall }
 import ../office
 import ../rules/applicant { Applicant }
 import ../rules/sitting { Question }
+import ../words/confessions
 import ../words/habits
 import ../words/names
 import ../words/talk
@@ -21,31 +22,33 @@ pub view Desk() {
 
 view Half(applicant: Applicant) {
   live who = applicant.who
-  var latest: Question? = none
+  var words: Text = talk.greeting(applicant.who)
+  var is_watching = false
 
   fn ask(question: Question) {
     office.play(:ask(@who, question))
-    @latest = question
+    @is_watching = question == :habit(:manner)
+    @words = match question {
+      :habit(topic) => habits.account(applicant, topic)
+      :home => talk.about_home(@who)
+    }
+  }
+
+  fn ask_why() {
+    @is_watching = false
+    @words = confessions.reason(applicant)
   }
 
   <div class="half half-{@who.kind.name}">
     <div class="stage">
       <Wall/>
       <Portrait who={@who} manner={applicant.shows(:manner)}/>
-      <div class="speech" role="status"><Speech applicant={applicant} question={@latest}/></div>
+      <div class="speech" role="status">
+        <p class="bubble" class.seen={@is_watching} key={@words}>{@words}</p>
+      </div>
     </div>
     <h2 class="counter"><span>{names.full_name(@who)}</span></h2>
-    <Interview applicant={applicant} on.ask={ask(value)}/>
+    <Interview applicant={applicant} on.ask={ask(value)} on.ask_why={ask_why()}/>
     <Papers applicant={applicant}/>
   </div>
-}
-
-view Speech(applicant: Applicant, question: Question?) {
-  live words: Text = match question {
-    none => talk.greeting(applicant.who)
-    some(:home) => talk.about_home(applicant.who)
-    some(:habit(topic)) => habits.account(applicant, topic)
-  }
-
-  <p class="bubble" class.seen={question == Question.habit(:manner)} key={@words}>{@words}</p>
 }

@@ -3,7 +3,9 @@ import icons { Icon }
 import ../office
 import ../rules/applicant { Applicant }
 import ../rules/sitting { Question }
+import ../rules/traits { Habit }
 import ../words/names
+import ./challenge { ChallengeDialog }
 
 const questions: List<Question> = [:habit(:manner), :habit(:fear), :habit(:appetite), :home]
 
@@ -14,8 +16,9 @@ table wording(question: Question) -> Str {
   :home             => "How is home?"
 }
 
-pub view Interview(applicant: Applicant, on.ask: Question) {
+pub view Interview(applicant: Applicant, on.ask: Question, on.ask_why) {
   live who = applicant.who
+  var challenged: Habit? = none
 
   <section class="paper interview" aria-label="Notes on {names.name(@who)}">
     for i, question in questions key i {
@@ -33,9 +36,30 @@ pub view Interview(applicant: Applicant, on.ask: Question) {
         <span class="note">
           if is_asked { {note(applicant, question)} }
         </span>
+        if question is :habit(topic) and office.sitting.can_challenge(@who, topic) {
+          <button
+            class="whose"
+            aria-label="Challenge {names.name(@who)}’s {topic.name}"
+            on.click={@challenged = applicant.shows(topic)}
+          >
+            "Whose?"
+          </button>
+        }
+      </div>
+    }
+    if office.sitting.confessed_pair(@who) is not none {
+      <div class="question asked">
+        <button class="ask" aria-label="{names.name(@who)}: Why swap?" on.click={on.ask_why()}>
+          <Icon name={icons.heart}/>
+          "Why swap?"
+        </button>
+        <span class="note secret">"really bonded to {names.name(applicant.bonded)}"</span>
       </div>
     }
   </section>
+  if @challenged is some(habit) {
+    <ChallengeDialog applicant={applicant} habit={habit} on.close={@challenged = none}/>
+  }
 }
 
 view QuestionIcon(question: Question) {

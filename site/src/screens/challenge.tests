@@ -1,0 +1,70 @@
+import test_tabs { css }
+import ./clerk { call, challenge_craving, open_office, tallies }
+
+with test_tabs
+
+test "naming the owner of a clue brings a confession, and each half gives a reason" {
+  tab = open_office()
+  challenge_craving(tab, "Winifred", "Bryony")
+  expect tab.texts(css("dialog h2")) == ["A secret bond: Bryony & Winifred"]
+
+  tab.click("Why did you leave Hester, Winifred?")
+  tab.click("Why did you leave Tansy, Bryony?")
+  expect tab.has_text(
+    css(".reason .spoken-animal"),
+    "I didn’t have that with Hester, and with Bryony I do",
+  )
+  expect tab.has_text(
+    css(".reason .spoken-witch"),
+    "there was cider, and Winifred was on the next bench",
+  )
+
+  tab.click("Back to the desk")
+  expect tallies(tab) == ["1 of 4", "0"]
+  expect tab.count(css(".whose")) == 0
+
+  // The other half has owned up too, and will say why again.
+  call(tab, "Bryony & Tansy")
+  expect tab.texts(css(".secret")) == ["really bonded to Winifred"]
+  tab.click("Bryony: Why swap?")
+  expect tab.has_text(css(".half-witch .bubble"), "there was cider")
+}
+
+test "a habit from an earlier bond brings a complaint" {
+  tab = open_office()
+  challenge_craving(tab, "Hester", "Russet")
+  expect tab.has_text(css("dialog .bubble"), "I had that from Omen, years ago")
+  expect tallies(tab) == ["0 of 4", "1"]
+}
+
+test "the wrong suspect brings a complaint, and the clerk can try again" {
+  tab = open_office()
+  challenge_craving(tab, "Winifred", "Dorcas")
+  expect tab.has_text(css("dialog .bubble"), "where does it say that Dorcas craves pickles?")
+  tab.click("Back to the desk")
+
+  challenge_craving(tab, "Winifred", "Bryony")
+  expect tallies(tab) == ["1 of 4", "1"]
+}
+
+test "looking at the suspects costs nothing" {
+  tab = open_office()
+  tab.click("Hester: Any cravings?")
+  tab.click("Challenge Hester’s appetite")
+  expect tab.texts(css(".declared b")) == ["Winifred", "Omen"]
+  expect tab.texts(css(".suspects b")) == ["Russet", "Tansy", "Quibble", "Mudge", "Zebedee"]
+
+  expect tab.is_disabled("Make the challenge")
+  tab.click(css(".suspects b", text: "Tansy"))
+  tab.press("escape")
+  expect tab.count(css("dialog")) == 0 and tallies(tab) == ["0 of 4", "0"]
+}
+
+test "there's nothing to challenge where nothing was borrowed" {
+  tab = open_office()
+  tab.click("Winifred: Any fears?")
+  tab.click("Winifred: How is home?")
+  expect tab.count(css(".whose")) == 0
+  tab.click("Winifred: Watch closely")
+  expect tab.count(css(".whose")) == 1
+}

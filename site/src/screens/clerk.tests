@@ -1,0 +1,16 @@
+// Steps that the page tests share.
+import test_tabs { BrowserTab, css, open_tab }
+
+pub fn open_office() -> BrowserTab { open_tab("/") }
+
+pub fn call(tab: BrowserTab, pair: Str) { tab.click(css(".ticket-names", text: pair)) }
+
+// Asks about a craving, and says whose it is. That leaves the dialog open.
+pub fn challenge_craving(tab: BrowserTab, who: Str, suspect: Str) {
+  tab.click("{who}: Any cravings?")
+  tab.click("Challenge {who}’s appetite")
+  tab.click(css(".suspects b", text: suspect))
+  tab.click("Make the challenge")
+}
+
+pub fn tallies(tab: BrowserTab) -> List<Text> { tab.texts(css(".tally b")) }

@@ -1,0 +1,41 @@
+dialog { background: var(--paper); color: var(--ink); }
+dialog footer button:not(.primary, .danger) { background: var(--paper-dark); }
+dialog::backdrop { background: #120c1acc; }
+dialog h2 { font-size: 1.3rem; }
+dialog h2:focus, .reason:focus { outline: none; }
+:root:has(:modal) { overflow: hidden; }
+
+.challenge { width: min(44rem, 100vw - 1rem); max-width: none; }
+.challenge > * + * { margin-block-start: 0.6rem; }
+.challenge h2 em { color: #23408a; }
+.challenge ul { display: grid; gap: 0.25rem; padding: 0; list-style: none; }
+.challenge li { margin: 0; }
+.challenge footer { display: flex; justify-content: end; gap: 0.5rem; }
+
+.suspect {
+  --cameo: 2.2rem;
+  display: grid;
+  grid-template-columns: auto 9.5rem minmax(0, 1fr);
+  align-items: center;
+  gap: 0.1rem 0.6rem;
+  padding: 0.25rem 0.5rem;
+  font-size: 0.95rem;
+}
+
+.suspect small { color: var(--faded-ink); font-style: italic; }
+.suspects button { display: block; width: 100%; border: 1px solid var(--rule); border-radius: 6px; background: #fffaf0; text-align: start; }
+.suspects button:hover { border-color: var(--wax); }
+.suspects [aria-pressed="true"] { border-color: var(--wax); background: #fbe0d6; box-shadow: 0 0 0 1px var(--wax); }
+
+.spoken { display: flex; align-items: center; gap: 0.8rem; }
+.spoken-animal { flex-direction: row-reverse; }
+.spoken .portrait { flex: none; width: 6rem; }
+.spoken .bubble { box-shadow: 0 1px 4px #0004; }
+.reason { text-align: center; }
+.reason .spoken { text-align: start; }
+
+@media (max-width: 44rem) {
+  .suspect { grid-template-columns: auto minmax(0, 1fr); font-size: 0.88rem; }
+  .suspect .cameo { grid-row: span 2; }
+  .spoken .portrait { width: 4.5rem; }
+}
