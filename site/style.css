@@ -2,6 +2,7 @@
 @import "./styles/portraits.css";
 @import "./styles/manners.css";
 @import "./styles/desk.css";
+@import "./styles/register.css";
 @import "./styles/dialogs.css";
 
 @palette { color: #7a2f4b; gray: warm }

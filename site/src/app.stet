@@ -1,5 +1,7 @@
 import ./office
+import ./screens/book { Book }
 import ./screens/desk { Desk }
+import ./screens/pairings { Pairings }
 import ./screens/queue { Queue }
 
 view Page() {
@@ -14,7 +16,10 @@ view Page() {
     </header>
     <main>
       <Queue/>
-      <div class="floor"><Desk/></div>
+      <div class="floor">
+        <Desk/>
+        <div class="decisions"><Pairings/><Book/></div>
+      </div>
     </main>
   </div>
 }

@@ -14,3 +14,9 @@ pub fn challenge_craving(tab: BrowserTab, who: Str, suspect: Str) {
 }
 
 pub fn tallies(tab: BrowserTab) -> List<Text> { tab.texts(css(".tally b")) }
+
+// Uncovers the secret partner of someone who is at the desk.
+pub fn uncover(tab: BrowserTab, who: Str, partner: Str) {
+  challenge_craving(tab, who, partner)
+  tab.click("Back to the desk")
+}

@@ -1,7 +1,9 @@
 // The row of tickets, by which the clerk calls a pair to the desk.
+import icons { Icon }
 import widgets/tabs
 import ../art/portrait { Cameo }
 import ../office
+import ../rules/cast { Pair }
 import ../words/names
 
 pub view Queue() {
@@ -17,6 +19,26 @@ pub view Queue() {
       <span class="ticket-number">"{office.ticket_of(pair.witch)}"</span>
       <span class="cameos"><Cameo who={pair.witch}/><Cameo who={pair.animal}/></span>
       <span class="ticket-names">{names.pair_name(pair)}</span>
+      <Marks pair={pair}/>
     }
   </tabs.Tabs>
+}
+
+view Marks(pair: Pair) {
+  live halves = [pair.witch, pair.animal]
+
+  <span class="ticket-marks">
+    if @halves.any(who => office.sitting.confessed_pair(who) is not none) {
+      <span title="A swap has been uncovered">
+        <Icon name={icons.arrow_left_right}/>
+        <span class="sr-only">"swapped"</span>
+      </span>
+    }
+    if @halves.all(who => office.sitting.register.partner_of(who) is not none) {
+      <span title="Both are registered">
+        <Icon name={icons.stamp}/>
+        <span class="sr-only">"registered"</span>
+      </span>
+    }
+  </span>
 }
