@@ -1,0 +1,41 @@
+import ../rules/cast { Pair }
+import ../rules/samples { sample_day }
+import ../rules/sitting { Challenge, Move, replay }
+
+const caught: List<Move> = [
+  :ask(:agatha, :habit(:fear)),
+  :challenge(Challenge { who: :agatha, topic: :fear, suspect: :cat }),
+]
+
+fn letter(writer: Character, partner: Character?, moves: [Move]) -> Letter {
+  letter_from(Household { writer, partner }, replay(sample_day(), moves))
+}
+
+test "a letter opens with what the clerk knew and did" {
+  expect letter(:hester, :adder, []).opening.contains("stamped Sibyl and me, the same as ever")
+  expect letter(:agatha, :cat, caught).opening.contains("Vinegar and me, and you let it stand")
+  expect letter(:agatha, :toad, caught).opening
+    .contains("about Vinegar, and you sent me home with Mudge")
+  expect letter(:agatha, :toad, []).opening.contains("Vinegar that day. You never spotted it")
+  expect letter(:cat, none, caught).opening.contains("I said goodbye to Agatha")
+  expect letter(:cat, none, []).opening.contains("bonded to Agatha that day. You left me out")
+}
+
+test "each half reports on their own need, and the witch on their tempers" {
+  lopsided = letter(:bryony, :toad, [])
+  expect lopsided.news.starts_with("Mudge won’t carry letters")
+  expect lopsided.tempers == "Mudge gets about half of my jokes, and we rub along."
+  expect lopsided.farewell == "Yours wistfully,"
+  expect lopsided.postscript
+    == "There is mud here up to my eyes. I have not been dry once. On the whole, thank you."
+
+  wretched = letter(:agatha, :toad, [])
+  expect wretched.tempers.contains("quietly hurt") and wretched.farewell == "Yours wretchedly,"
+}
+
+test "someone who is left alone writes of their need and their temper" {
+  alone = letter(:cat, none, [])
+  expect alone.news.starts_with("I have no hearth")
+  expect alone.tempers == "The quiet, I must say, has been magnificent."
+  expect alone.farewell == "Yours, getting by," and alone.postscript is none
+}
