@@ -4,6 +4,7 @@
 @import "./styles/desk.css";
 @import "./styles/register.css";
 @import "./styles/dialogs.css";
+@import "./styles/post.css";
 
 @palette { color: #7a2f4b; gray: warm }
 
@@ -47,7 +48,12 @@ h1, h2, h3 { letter-spacing: 0; }
   padding-block: 0.6rem;
 }
 
+.masthead nav { display: flex; gap: 0.4rem; }
 .masthead h1 { margin-inline-end: auto; color: var(--brass); font-size: 1.45rem; }
+
+/* These buttons stand on the dark wall, and not on paper. */
+:is(.masthead, .report) button:not(.primary) { background: var(--wall); color: var(--moonlight); }
+:is(.masthead, .report) button:not(.primary):hover { background: #4d3c68; }
 
 .paper {
   padding: 0.7rem 0.9rem;

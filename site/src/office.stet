@@ -1,20 +1,36 @@
-// The page's state. Only the day's number and the clerk's moves are kept, and the rest follows.
+// The page's state. Only the day's number and the clerk's moves are saved, and the rest follows by
+// playing them again. So no saved text, however it came about, can break a rule.
+import json { Json }
+import storage
 import ./rules/cast { Character }
 import ./rules/deal { DayNumber }
 import ./rules/sitting as sittings { Move }
 
-pub var number: DayNumber = 1
-var moves: List<Move> = []
+data Saved { number: DayNumber = 1, moves: List<Move> = [] }
+Saved is Json
+
+live store = storage.slot("registry", Saved {})
 var called: Character? = none
 
+pub live number = @store.value.number
 pub live day = deal.deal(@number)
 pub live queue = @day.queue()
-pub live sitting = sittings.replay(@day, @moves)
+pub live sitting = sittings.replay(@day, @store.value.moves)
 
 // The pair at the desk, which is the first in the queue until the clerk calls another.
 pub live at_desk = @queue.first_where(pair => @called is some(who) and pair.has(who)) else @queue[0]
 
-pub fn play(move: Move) { @moves.push(move) }
+pub fn play(move: Move) {
+  today = @number
+
+  // Another tab may have gone on to another day, where this move would mean something else.
+  @store.change(saved => if saved.number == today { saved.moves.push(move) })
+}
+
+pub fn start_day(chosen: DayNumber) {
+  @store.set(Saved { number: chosen })
+  @called = none
+}
 
 pub fn call(who: Character) { @called = who }
 

@@ -35,6 +35,8 @@
 .book ol { padding: 0; list-style: none; }
 .book li { display: flex; align-items: center; justify-content: space-between; min-height: 1.6rem; margin: 0; border-block-end: 1px solid var(--rule); }
 .book .entry { color: #23408a; font-style: italic; }
+.book .close { width: 100%; margin-block-start: 0.6rem; }
+.book .close:not(.primary) { background: var(--paper-dark); }
 .book .link { font-size: 0.85rem; }
 
 .ticket-marks { position: absolute; inset: 0.45rem 0.5rem auto auto; display: grid; gap: 0.2rem; color: var(--brass); }

@@ -7,10 +7,10 @@ pub view Eyes(mood: Mood, y: Int, spread: Int, size: Int = 7, color: Literal = "
   for side in [-1, 1] {
     <g transform="translate({100 + side * spread} {y}) scale({side} 1)">
       <g class="eye">
-        <circle r={size} fill={color}/>
         if mood == :glad {
-          <path class="line" d="M {2 - size} 2 Q 0 {-size} {size - 2} 2"/>
+          <path class="line" d="M {-size} 2 Q 0 {-size} {size} 2"/>
         } else {
+          <circle r={size} fill={color}/>
           <circle class="pupil" r={F64(size) * (if mood == :startled { 0.3 } else { 0.64 })}/>
           <circle class="glint" cx={F64(side * size) * 0.22} cy={F64(size) * -0.25} r="1.4"/>
         }

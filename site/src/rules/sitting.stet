@@ -1,4 +1,5 @@
 // The clerk's day at the desk: what has been asked, uncovered and registered so far.
+import json { Json }
 import ./applicant { Applicant }
 import ./cast { Character, Pair }
 import ./day { Day }
@@ -19,6 +20,8 @@ pub type Move =
   | strike(Pair)
   | close
   | reopen
+
+Move is Json
 
 pub type Sitting {
   pub readonly day: Day,

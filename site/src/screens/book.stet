@@ -1,9 +1,34 @@
 // The register itself, with a line for each pair that has been stamped.
+import icons { Icon }
+import widgets/dialog
 import ../office
-import ../words/names { pair_name }
+import ../rules/outcome
+import ../words/names { name, pair_name }
+
+action close_office(left_out: List<Text>) {
+  skip if running
+
+  if not left_out.is_empty() {
+    detail =
+      "These aren’t in the register, and will each spend the year alone: {left_out.join(", ")}."
+    if not await dialog.confirm(
+      "Close the office?",
+      detail: detail,
+      accept: "Leave them alone",
+      decline: "Not yet",
+    ) {
+      return
+    }
+  }
+
+  office.play(:close)
+}
 
 pub view Book() {
   live pairs = office.sitting.register.pairs
+  live left_out = outcome.households(office.sitting)
+    .filter(home => home.partner is none)
+    .map(home => name(home.writer))
 
   <section class="paper book" aria-label="The register" tabindex="-1">
     <h3>"The register · {@pairs.size} of {office.queue.size}"</h3>
@@ -25,5 +50,9 @@ pub view Book() {
         </li>
       }
     </ol>
+    <button class="close" class.primary={@left_out.is_empty()} on.click={close_office(@left_out)}>
+      <Icon name={icons.mail}/>
+      "Close the office"
+    </button>
   </section>
 }

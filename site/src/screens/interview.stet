@@ -48,7 +48,7 @@ pub view Interview(applicant: Applicant, on.ask: Question, on.ask_why) {
       </div>
     }
     if office.sitting.confessed_pair(@who) is not none {
-      <div class="question asked">
+      <div class="question">
         <button class="ask" aria-label="{names.name(@who)}: Why swap?" on.click={on.ask_why()}>
           <Icon name={icons.heart}/>
           "Why swap?"

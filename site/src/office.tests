@@ -1,0 +1,67 @@
+import test_tabs { css, open_blank_tab }
+import ./rules/cast { Pair }
+import ./screens/clerk { open_office, tallies, uncover }
+
+with test_tabs
+
+test "notes, confessions and the register outlast a reload" {
+  tab = open_office()
+  uncover(tab, "Winifred", "Bryony")
+  tab.click("Register Bryony & Winifred")
+  tab.reload()
+  expect tab.texts(css(".asked .note")) == ["craves pickles"]
+  expect tallies(tab) == ["1 of 4", "0"] and tab.texts(css(".entry")) == ["Bryony & Winifred (new)"]
+}
+
+test "a day can be chosen, and starts clean" {
+  tab = open_office()
+  uncover(tab, "Winifred", "Bryony")
+  tab.click("Day 1")
+  for wrong in ["0", "366", "", "two"] {
+    tab.type(css("dialog input"), wrong)
+    expect tab.is_disabled("Start that day")
+  }
+
+  tab.type(css("dialog input"), "5")
+  tab.click("Start that day")
+  expect tab.is_visible("Day 5") and tab.count(css("[role=tab]")) == 7
+  expect tallies(tab) == ["0 of 6", "0"] and tab.count(css(".asked")) == 0
+}
+
+test "after the last day comes the first" {
+  tab = open_blank_tab()
+  tab.store(:local, "registry", `{"number":365,"moves":["close"]}`)
+  tab.visit("/")
+  tab.click("On to day 1")
+  expect tab.is_visible("Day 1") and tab.is_visible("Hester Quill, bookseller")
+}
+
+test "two tabs share one register, and can't enter an animal twice between them" {
+  (first, second) = (open_office(), open_office())
+  uncover(first, "Winifred", "Bryony")
+  second.click("Register Hester & Winifred")
+  expect first.texts(css(".pairing footer"))
+    == ["Registered", "Winifred is registered with Hester."]
+}
+
+test "a challenge that's open goes away when another tab changes the day" {
+  (first, second) = (open_office(), open_office())
+  first.click("Winifred: Any cravings?")
+  first.click("Challenge Winifred’s appetite")
+  second.click("Day 1")
+  second.type(css("dialog input"), "2")
+  second.click("Start that day")
+  expect first.count(css("dialog")) == 0 and first.is_visible("Day 2")
+}
+
+test "a save that was tampered with can't register anyone twice, or with a stranger" {
+  pairs = [
+    Pair { witch: :hester, animal: :goose }, Pair { witch: :hester, animal: :goose },
+    Pair { witch: :dorcas, animal: :fox }, Pair { witch: :agatha, animal: :cat },
+  ]
+
+  tab = open_blank_tab()
+  tab.store(:local, "registry", json.encode(Saved { moves: pairs.map(pair => Move.stamp(pair)) }))
+  tab.visit("/")
+  expect tab.texts(css(".entry")) == ["Hester & Winifred"]
+}

@@ -1,0 +1,27 @@
+// The top of the page, with the clerk's tally and the buttons that open dialogs.
+import icons { Icon }
+import ../office
+import ./calendar { Calendar }
+
+type Drawer = calendar
+
+pub view Masthead() {
+  var open: Drawer? = none
+
+  <header class="masthead">
+    <h1>"The Registry of Familiars"</h1>
+    <p class="tally">
+      "Secret bonds found: " <b>"{office.sitting.uncovered.size} of {office.day.secrets().size}"</b>
+    </p>
+    <p class="tally">"Complaints: " <b>"{office.sitting.complaints.size}"</b></p>
+    <nav>
+      <button on.click={@open = :calendar}>
+        <Icon name={icons.calendar}/>"Day {office.number}"
+      </button>
+    </nav>
+  </header>
+  match @open {
+    some(:calendar) => <Calendar on.close={@open = none}/>
+    none => {}
+  }
+}

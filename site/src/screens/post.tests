@@ -1,0 +1,92 @@
+import test_tabs { BrowserTab, css }
+import ./clerk { call, challenge_craving, open_office, uncover }
+
+with test_tabs
+
+fn register_as_on_paper(tab: BrowserTab, pairs: [Str]) {
+  for pair in pairs {
+    call(tab, pair)
+    tab.click("Register {pair}")
+  }
+}
+
+fn letter_from(tab: BrowserTab, writer: Str) -> Text {
+  tab.texts(css("[aria-label='Letter from {writer}']")).join("")
+}
+
+fn hearts(tab: BrowserTab) -> List<Text> {
+  tab.texts(css("figcaption")).map(caption => caption.replace(" of 4 hearts", ""))
+}
+
+test "a perfect day earns all three seals" {
+  tab = open_office()
+  uncover(tab, "Winifred", "Bryony")
+  call(tab, "Bryony & Tansy")
+  tab.click("Tansy: Watch closely")
+  tab.click("Challenge Tansy’s manner")
+  tab.click(css(".suspects b", text: "Hester"))
+  tab.click("Make the challenge")
+  tab.click("Back to the desk")
+  tab.click("Register Bryony & Tansy")
+
+  call(tab, "Isolde & Mudge")
+  uncover(tab, "Mudge", "Griselda")
+  tab.click("Isolde: Any fears?")
+  tab.click("Challenge Isolde’s fear")
+  tab.click(css(".suspects b", text: "Russet"))
+  tab.click("Make the challenge")
+  tab.click("Back to the desk")
+  tab.click("Register Isolde & Russet")
+  tab.click("Register Griselda & Mudge")
+  register_as_on_paper(tab, ["Dorcas & Quibble", "Juniper & Zebedee"])
+
+  // Hester and Winifred have a heart each together, and two each apart.
+  tab.click("Close the office")
+  expect tab.has_text(css("dialog"), "alone: Hester, Winifred.")
+  tab.click("Leave them alone")
+
+  expect hearts(tab) == [
+    "Hester: 2", "Griselda: 3", "Mudge: 3", "Bryony: 4", "Tansy: 4", "Dorcas: 1", "Quibble: 3",
+    "Isolde: 4", "Russet: 2", "Juniper: 3", "Zebedee: 1", "Winifred: 2",
+  ]
+  expect tab.count(css(".heart.full")) == 32
+  expect tab.texts(css(".seals p")) == [
+    "You found 4 of 4 secret bonds.",
+    "Nobody complained about you.",
+    "32 hearts, of a possible 32.",
+  ]
+  expect tab.count(css(".earned")) == 3
+  expect letter_from(tab, "Griselda").contains("Mudge brings mushrooms")
+  expect letter_from(tab, "Griselda").contains("P.S. from Mudge: There is mud here")
+  expect letter_from(tab, "Winifred").contains("I have seized the village pond")
+}
+
+test "a clerk who stamps whatever the papers say learns of the swaps by post" {
+  tab = open_office()
+  challenge_craving(tab, "Hester", "Russet")
+  tab.click("Back to the desk")
+  register_as_on_paper(tab, tab.texts(css(".ticket-names")).map(pair => pair[..]))
+  tab.click("Close the office")
+
+  expect tab.count(css(".letter")) == 6 and tab.count(css(".earned")) == 0
+  expect tab.texts(css(".seals p"))
+    == ["You found 0 of 4 secret bonds.", "You drew 1 complaint.", "24 hearts, of a possible 32."]
+  expect letter_from(tab, "Isolde").contains("I was really bonded to Russet that day")
+  expect tab.attribute(css(".letter [data-who=isolde]"), "data-mood") == "glum"
+  expect tab.attribute(css(".letter [data-who=hare]"), "data-mood") == "glad"
+}
+
+test "closing early can be called off, or taken back" {
+  tab = open_office()
+  tab.click("Register Hester & Winifred")
+  tab.click("Close the office")
+  tab.click("Not yet")
+  expect tab.count(css(".letter")) == 0
+
+  tab.click("Close the office")
+  tab.click("Leave them alone")
+  expect tab.count(css(".letter")) == 11
+
+  tab.click("Turn back the year")
+  expect tab.texts(css(".entry")) == ["Hester & Winifred"]
+}

@@ -1,0 +1,67 @@
+// The Registrar's report on the clerk's day.
+import icons { Icon }
+import ../office
+import ../rules/deal
+import ../rules/outcome { Seal }
+import ../rules/sitting { Sitting }
+
+pub view Report() {
+  live next_day = office.number % deal.last_day + 1
+
+  <section class="report">
+    <h2 tabindex="-1" autofocus>"One year later, the post comes"</h2>
+    <ul class="seals">
+      for seal in Seal.all { <Award seal={seal}/> }
+    </ul>
+    <div class="row">
+      <button on.click={office.play(:reopen)}>
+        <Icon name={icons.undo_2}/>"Turn back the year"
+      </button>
+      <button class="primary" on.click={office.start_day(@next_day)}>
+        "On to day {@next_day}"
+        <Icon name={icons.arrow_right}/>
+      </button>
+    </div>
+  </section>
+}
+
+view Award(seal: Seal) {
+  live is_earned = outcome.has_earned(office.sitting, seal)
+
+  <li class.earned={@is_earned}>
+    <span class="wax">
+      match seal {
+        :sharp_eye => <Icon name={icons.eye}/>
+        :light_touch => <Icon name={icons.feather}/>
+        :kind_heart => <Icon name={icons.heart}/>
+      }
+    </span>
+    <div>
+      <h3>
+        {title(seal)} " "
+        <small>
+          if @is_earned { "awarded" } else { "withheld" }
+        </small>
+      </h3>
+      <p>{citation(office.sitting, seal)}</p>
+    </div>
+  </li>
+}
+
+table title(seal: Seal) -> Str {
+  :sharp_eye   => "The Sharp Eye"
+  :light_touch => "The Light Touch"
+  :kind_heart  => "The Kind Heart"
+}
+
+fn citation(sitting: Sitting, seal: Seal) -> Text {
+  (found, complaints) = (sitting.uncovered.size, sitting.complaints.size)
+  match seal {
+    :sharp_eye => "You found {found} of {sitting.day.secrets().size} secret bonds."
+    :light_touch if complaints > 0 => "You drew {complaints.with_noun("complaint", "complaints")}."
+    :light_touch if found == 0 => "Nobody complained, but you challenged nobody."
+    :light_touch => "Nobody complained about you."
+    :kind_heart =>
+      "{outcome.total_hearts(sitting)} hearts, of a possible {outcome.most_hearts(sitting.day)}."
+  }
+}
