@@ -5,6 +5,7 @@
 @import "./styles/register.css";
 @import "./styles/dialogs.css";
 @import "./styles/post.css";
+@import "./styles/welcome.css";
 
 @palette { color: #7a2f4b; gray: warm }
 

@@ -6,11 +6,16 @@ import ./screens/masthead { Masthead }
 import ./screens/pairings { Pairings }
 import ./screens/post { Post }
 import ./screens/queue { Queue }
+import ./screens/welcome { Welcome }
 
 view Page() {
   <div class="office light">
-    <Masthead/>
-    if office.sitting.is_closed { <Post/> } else { <Hall key={office.number}/> }
+    if office.is_new_here {
+      <Welcome/>
+    } else {
+      <Masthead/>
+      if office.sitting.is_closed { <Post/> } else { <Hall key={office.number}/> }
+    }
     <dialog.ConfirmDialog/>
   </div>
 }

@@ -1,9 +1,10 @@
 import test_tabs { css, open_tab }
+import ./screens/clerk { open_office }
 
 with test_tabs
 
 test "the first day's queue is listed, and any pair can be called" {
-  tab = open_tab("/")
+  tab = open_office()
   expect tab.texts(css(".ticket-names")) == [
     "Hester & Winifred", "Griselda & Russet", "Bryony & Tansy", "Dorcas & Quibble",
     "Isolde & Mudge", "Juniper & Zebedee",
@@ -15,7 +16,7 @@ test "the first day's queue is listed, and any pair can be called" {
 }
 
 test "the papers give each one's own habits, their gifts and any earlier bond" {
-  tab = open_tab("/")
+  tab = open_office()
   expect tab.texts(css(".half-witch .own .habit"))
     == ["arches a brow", "dreads ladders", "craves marmalade"]
   expect tab.texts(css(".gifts"))
@@ -24,4 +25,28 @@ test "the papers give each one's own habits, their gifts and any earlier bond" {
   expect tab.texts(css(".earlier .habit"))
     == ["bobs up and down", "dreads scarecrows", "craves raw eggs"]
   expect tab.texts(css(".half-animal .earlier")) == ["none"]
+}
+
+test "the Registrar's note is shown until the clerk has made a move" {
+  tab = open_office()
+  tab.reload()
+  tab.click("Open the office")
+  tab.click("Hester: Any fears?")
+  tab.reload()
+  expect not tab.is_visible("Open the office") and tab.is_visible("Hester Quill, bookseller")
+}
+
+test "the handbook says how tempers get on" {
+  tab = open_office()
+  tab.click("Handbook")
+  expect tab.texts(css(".tempers li")) == [
+    "fiery suits gentle, grates on fiery, and gets 1 heart alone.",
+    "gentle suits fiery, grates on gentle, and gets 0 hearts alone.",
+    "merry suits merry, grates on aloof, and gets 0 hearts alone.",
+    "aloof suits aloof, grates on merry, and gets 2 hearts alone.",
+  ]
+
+  expect tab.has_text(css("dialog"), "(a messenger, a forager, water, room to roam)")
+  tab.click("Put it away")
+  expect tab.count(css("dialog")) == 0
 }

@@ -10,6 +10,7 @@ data Saved { number: DayNumber = 1, moves: List<Move> = [] }
 Saved is Json
 
 live store = storage.slot("registry", Saved {})
+var has_entered = false
 var called: Character? = none
 
 pub live number = @store.value.number
@@ -17,8 +18,13 @@ pub live day = deal.deal(@number)
 pub live queue = @day.queue()
 pub live sitting = sittings.replay(@day, @store.value.moves)
 
+// The Registrar's note is for someone who hasn't made a move yet.
+pub live is_new_here = not @has_entered and @store.value == Saved {}
+
 // The pair at the desk, which is the first in the queue until the clerk calls another.
 pub live at_desk = @queue.first_where(pair => @called is some(who) and pair.has(who)) else @queue[0]
+
+pub fn enter() { @has_entered = true }
 
 pub fn play(move: Move) {
   today = @number
@@ -30,6 +36,7 @@ pub fn play(move: Move) {
 pub fn start_day(chosen: DayNumber) {
   @store.set(Saved { number: chosen })
   @called = none
+  enter()
 }
 
 pub fn call(who: Character) { @called = who }

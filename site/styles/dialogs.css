@@ -10,7 +10,14 @@ dialog h2:focus, .reason:focus { outline: none; }
 .challenge h2 em { color: #23408a; }
 .challenge ul { display: grid; gap: 0.25rem; padding: 0; list-style: none; }
 .challenge li { margin: 0; }
-.challenge footer { display: flex; justify-content: end; gap: 0.5rem; }
+dialog footer { display: flex; justify-content: end; gap: 0.5rem; }
+
+.handbook { width: min(42rem, 100vw - 1rem); max-width: none; line-height: 1.35; }
+.handbook section > * + * { margin-block-start: 0.4rem; }
+.handbook section { margin-block: 0.7rem; }
+.handbook ul { padding-inline-start: 1.2rem; }
+.handbook .tempers { padding: 0.5rem 0.8rem; border-radius: 4px; background: var(--paper-dark); list-style: none; }
+.tempers b { text-transform: capitalize; }
 
 .suspect {
   --cameo: 2.2rem;

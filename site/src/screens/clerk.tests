@@ -1,7 +1,11 @@
 // Steps that the page tests share.
 import test_tabs { BrowserTab, css, open_tab }
 
-pub fn open_office() -> BrowserTab { open_tab("/") }
+pub fn open_office() -> BrowserTab {
+  tab = open_tab("/")
+  tab.click("Open the office")
+  tab
+}
 
 pub fn call(tab: BrowserTab, pair: Str) { tab.click(css(".ticket-names", text: pair)) }
 

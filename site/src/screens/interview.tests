@@ -1,9 +1,10 @@
-import test_tabs { css, open_tab }
+import test_tabs { css }
+import ./clerk { call, open_office }
 
 with test_tabs
 
 test "an answer is spoken, and noted beside its question" {
-  tab = open_tab("/")
+  tab = open_office()
   expect tab.texts(css(".half-animal .note")) == ["", "", "", ""]
 
   tab.click("Winifred: Any cravings?")
@@ -20,24 +21,24 @@ test "an answer is spoken, and noted beside its question" {
 }
 
 test "notes are kept while another pair is called, but the talk starts afresh" {
-  tab = open_tab("/")
+  tab = open_office()
   tab.click("Hester: Any cravings?")
   expect tab.has_text(css(".half-witch .bubble"), "The taste is fading")
 
-  tab.click(css(".ticket-names", text: "Isolde & Mudge"))
+  call(tab, "Isolde & Mudge")
   expect tab.has_text(css(".half-witch .bubble"), "Did you like the boats?")
   expect tab.count(css(".asked")) == 0
 
-  tab.click(css(".ticket-names", text: "Hester & Winifred"))
+  call(tab, "Hester & Winifred")
   expect tab.texts(css(".asked .note")) == ["craves raw eggs (fading)"]
 }
 
 test "a portrait acts out the manner that it has borrowed, and not its own" {
-  tab = open_tab("/")
+  tab = open_office()
   expect tab.attribute(css(".half-witch .stage .portrait"), "data-manner") == "puffs"
   tab.click("Hester: Watch closely")
   expect tab.texts(css(".asked .note")) == ["puffs up (fading)"]
 
-  tab.click(css(".ticket-names", text: "Isolde & Mudge"))
+  call(tab, "Isolde & Mudge")
   expect tab.attribute(css(".half-animal .stage .portrait"), "data-manner") is none
 }

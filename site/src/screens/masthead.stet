@@ -2,8 +2,9 @@
 import icons { Icon }
 import ../office
 import ./calendar { Calendar }
+import ./handbook { Handbook }
 
-type Drawer = calendar
+type Drawer = handbook | calendar
 
 pub view Masthead() {
   var open: Drawer? = none
@@ -15,12 +16,14 @@ pub view Masthead() {
     </p>
     <p class="tally">"Complaints: " <b>"{office.sitting.complaints.size}"</b></p>
     <nav>
+      <button on.click={@open = :handbook}><Icon name={icons.book_open}/>"Handbook"</button>
       <button on.click={@open = :calendar}>
         <Icon name={icons.calendar}/>"Day {office.number}"
       </button>
     </nav>
   </header>
   match @open {
+    some(:handbook) => <Handbook on.close={@open = none}/>
     some(:calendar) => <Calendar on.close={@open = none}/>
     none => {}
   }

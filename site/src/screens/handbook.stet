@@ -1,0 +1,72 @@
+// The rules of the game. Its lists are read from the rules' own tables, so that they stay true.
+import widgets/dialog
+import ../rules/fortune { Harmony }
+import ../rules/traits { Need, Temper }
+
+pub view Handbook(on.close) {
+  <dialog.Dialog class="handbook" aria-label="The clerk’s handbook" on.close={on.close()}>
+    <h2 tabindex="-1" autofocus>"The clerk’s handbook"</h2>
+    <Detecting/>
+    <Deciding/>
+    <footer><button on.click={on.close()}>"Put it away"</button></footer>
+  </dialog.Dialog>
+}
+
+view Detecting() {
+  <section>
+    <h3 class="eyebrow">"Finding a swap"</h3>
+    <ul>
+      <li>"Every borrowed habit comes from a present or a former partner. Questions are free."</li>
+      <li>
+        "A habit is a "
+        <b>"clue"</b>
+        " if neither the partner on paper nor an earlier bond has it. Press “Whose?” beside it, and name its owner."
+      </li>
+      <li>
+        "If two in the queue have that habit, look for a second clue, or question them both. There’s always enough to be sure."
+      </li>
+      <li>
+        "A "
+        <b>"fading"</b>
+        " habit is a former partner’s. It can be a hint, but it’s never a clue."
+      </li>
+    </ul>
+  </section>
+}
+
+view Deciding() {
+  live had_alone = Need.all.filter(need => need.can_be_had_alone).map(need => need.label)
+
+  <section>
+    <h3 class="eyebrow">"Deciding"</h3>
+    <p>
+      "Nobody can be registered twice, and whoever you leave out spends the year alone. Each ends it with up to four hearts."
+    </p>
+    <ul>
+      <li>
+        <b>"Together:"</b>
+        " two hearts if the partner meets their need. Two more if their tempers suit, one if they rub along, and none if they grate."
+      </li>
+      <li>
+        <b>"Alone:"</b>
+        " one heart if their need can be had anyway ({@had_alone.join(", ")}), and more for some tempers."
+      </li>
+    </ul>
+    <ul class="tempers">
+      for temper in Temper.all {
+        <li>
+          <b>{temper.name}</b>
+          " suits {tempers_that(:suits, temper)}, grates on {tempers_that(:grates, temper)}, and gets "
+          "{fortune.solitude_hearts(temper).with_noun("heart", "hearts")} alone."
+        </li>
+      }
+    </ul>
+  </section>
+}
+
+fn tempers_that(harmony: Harmony, temper: Temper) -> Text {
+  Temper.all
+    .filter(other => fortune.harmony(temper, other) == harmony)
+    .map(other => other.name)
+    .join(" and ")
+}
