@@ -19,6 +19,12 @@ dialog footer { display: flex; justify-content: end; gap: 0.5rem; }
 .handbook .tempers { padding: 0.5rem 0.8rem; border-radius: 4px; background: var(--paper-dark); list-style: none; }
 .tempers b { text-transform: capitalize; }
 
+.casebook { --cameo: 1.6rem; --row-background: var(--paper); width: min(74rem, 100vw - 1rem); max-width: none; margin-block-start: 1.5rem; }
+.casebook > header { display: flex; flex-wrap: wrap; align-items: center; justify-content: space-between; gap: 0.5rem; margin-block-end: 0.5rem; }
+.casebook td { padding-block: 0.25rem; border-color: var(--rule); font-size: 0.95rem; }
+.casebook .own { white-space: normal; min-width: min(23rem, 35vw); }
+.casebook .named { vertical-align: middle; }
+
 .suspect {
   --cameo: 2.2rem;
   display: grid;

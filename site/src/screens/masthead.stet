@@ -2,9 +2,10 @@
 import icons { Icon }
 import ../office
 import ./calendar { Calendar }
+import ./casebook { Casebook }
 import ./handbook { Handbook }
 
-type Drawer = handbook | calendar
+type Drawer = casebook | handbook | calendar
 
 pub view Masthead() {
   var open: Drawer? = none
@@ -16,6 +17,7 @@ pub view Masthead() {
     </p>
     <p class="tally">"Complaints: " <b>"{office.sitting.complaints.size}"</b></p>
     <nav>
+      <button on.click={@open = :casebook}><Icon name={icons.notebook_pen}/>"Casebook"</button>
       <button on.click={@open = :handbook}><Icon name={icons.book_open}/>"Handbook"</button>
       <button on.click={@open = :calendar}>
         <Icon name={icons.calendar}/>"Day {office.number}"
@@ -23,6 +25,7 @@ pub view Masthead() {
     </nav>
   </header>
   match @open {
+    some(:casebook) => <Casebook on.close={@open = none}/>
     some(:handbook) => <Handbook on.close={@open = none}/>
     some(:calendar) => <Calendar on.close={@open = none}/>
     none => {}
