@@ -8,6 +8,10 @@
 .seals small { color: #b9aac4; font-style: italic; font-weight: 400; }
 .seals .earned h3, .seals .earned small { color: var(--brass); }
 
+.missed { border: 0; text-align: center; }
+.missed summary { display: inline list-item; color: var(--brass); cursor: pointer; }
+.missed ul { padding: 0.3rem 0 0; list-style: none; }
+
 .wax {
   display: grid;
   flex: none;

@@ -75,6 +75,16 @@ pub spec fn Day.gives_away(self, who: Character, partner: Character) -> Bool {
     and (every suspect, _ in @applicants { applicant.clues_fit(suspect) == (suspect == partner) })
 }
 
+// The half of a secret pair whose habits give it away. There always is one.
+pub fn Day.informant(self, pair: Pair) -> Applicant {
+  require @is_secret(pair)
+  claim pair.has(result.who) and pair.has(result.bonded) and result == @applicant(result.who)
+  claim @gives_away(result.who, result.bonded)
+
+  witch = @applicant(pair.witch)
+  if names_partner(@applicants, witch) { witch } else { @applicant(pair.animal) }
+}
+
 pub proof fn each_swap_leaves_a_clue(day: Day, pair: Pair) {
   require day.is_secret(pair)
   claim day.gives_away(pair.witch, pair.animal) or day.gives_away(pair.animal, pair.witch)

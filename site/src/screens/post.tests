@@ -55,7 +55,7 @@ test "a perfect day earns all three seals" {
     "Nobody complained about you.",
     "32 hearts, of a possible 32.",
   ]
-  expect tab.count(css(".earned")) == 3
+  expect tab.count(css(".earned")) == 3 and tab.count(css(".missed")) == 0
   expect letter_from(tab, "Griselda").contains("Mudge brings mushrooms")
   expect letter_from(tab, "Griselda").contains("P.S. from Mudge: There is mud here")
   expect letter_from(tab, "Winifred").contains("I have seized the village pond")
@@ -74,6 +74,14 @@ test "a clerk who stamps whatever the papers say learns of the swaps by post" {
   expect letter_from(tab, "Isolde").contains("I was really bonded to Russet that day")
   expect tab.attribute(css(".letter [data-who=isolde]"), "data-mood") == "glum"
   expect tab.attribute(css(".letter [data-who=hare]"), "data-mood") == "glad"
+
+  tab.click("What did I miss?")
+  expect tab.texts(css(".missed li")) == [
+    "Hester & Tansy: Tansy arches a brow, and could only have had that from Hester.",
+    "Griselda & Mudge: Griselda craves moths, and could only have had that from Mudge.",
+    "Bryony & Winifred: Bryony puffs up, and could only have had that from Winifred.",
+    "Isolde & Russet: Isolde cocks the head and dreads hounds, and could only have had that from Russet.",
+  ]
 }
 
 test "closing early can be called off, or taken back" {

@@ -1,9 +1,12 @@
 // The Registrar's report on the clerk's day.
 import icons { Icon }
 import ../office
+import ../rules/applicant { Applicant }
 import ../rules/deal
 import ../rules/outcome { Seal }
 import ../rules/sitting { Sitting }
+import ../rules/traits { Topic }
+import ../words/names { name, pair_name }
 
 pub view Report() {
   live next_day = office.number % deal.last_day + 1
@@ -13,6 +16,7 @@ pub view Report() {
     <ul class="seals">
       for seal in Seal.all { <Award seal={seal}/> }
     </ul>
+    <Missed/>
     <div class="row">
       <button on.click={office.play(:reopen)}>
         <Icon name={icons.undo_2}/>"Turn back the year"
@@ -23,6 +27,26 @@ pub view Report() {
       </button>
     </div>
   </section>
+}
+
+view Missed() {
+  live missed = office.day.secrets().filter(pair => not office.sitting.uncovered.has(pair))
+
+  if not @missed.is_empty() {
+    <details class="missed">
+      <summary>"What did I miss?"</summary>
+      <ul>
+        for pair in @missed key pair_name(pair) {
+          <li><b>"{pair_name(pair)}: "</b>{giveaway(office.day.informant(pair))}</li>
+        }
+      </ul>
+    </details>
+  }
+}
+
+fn giveaway(informant: Applicant) -> Text {
+  clues = Topic.all.filter_map(topic => informant.clue(topic)?.label)
+  "{name(informant.who)} {clues.join(" and ")}, and could only have had that from {name(informant.bonded)}."
 }
 
 view Award(seal: Seal) {
