@@ -5,7 +5,7 @@ import ./screens/desk { Desk }
 import ./screens/masthead { Masthead }
 import ./screens/pairings { Pairings }
 import ./screens/post { Post }
-import ./screens/queue { Queue }
+import ./screens/queue { NextPlease, Queue }
 import ./screens/welcome { Welcome }
 
 view Page() {
@@ -21,11 +21,14 @@ view Page() {
 }
 
 view Hall() {
+  // The buttons that lead here are at the foot of their screens.
+  task start_at_the_top { Window.scroll_to("top") }
+
   <main>
     <Queue/>
     <div class="floor">
       <Desk/>
-      <div class="decisions"><Pairings/><Book/></div>
+      <div class="decisions"><Pairings/><NextPlease/><Book/></div>
     </div>
   </main>
 }

@@ -1,4 +1,4 @@
-import test_tabs { css, open_tab }
+import test_tabs { css, open_tab, wait }
 import ./screens/clerk { open_office }
 
 with test_tabs
@@ -49,4 +49,35 @@ test "the handbook says how tempers get on" {
   expect tab.has_text(css("dialog"), "(a messenger, a forager, water, room to roam)")
   tab.click("Put it away")
   expect tab.count(css("dialog")) == 0
+}
+
+test "the bell calls each pair in turn, and then the first again" {
+  tab = open_office()
+  for witch in ["Griselda", "Bryony", "Dorcas", "Isolde", "Juniper", "Hester"] {
+    tab.click("Next, please!")
+    expect tab.texts(css(".counter"))[0].starts_with(witch)
+  }
+}
+
+test "every screen fits a phone, and begins at its top" {
+  set_time_limit(120s)
+  tab = open_tab("/")
+  tab.resize(360, 700)
+  steps = [
+    "Open the office", "Next, please!", "Close the office", "Leave them alone", "On to day 2",
+  ]
+  for step in steps {
+    tab.click(step)
+    wait(1s)
+    expect not tab.overflows_horizontally(css("html"))
+    if step != "Close the office" {
+      expect 0.0 <= tab.bounding_box(css(".floor, .report")).y < 350.0
+    }
+  }
+}
+
+test "a run of stray clicks doesn't break the page" {
+  set_time_limit(120s)
+  tab = open_office()
+  tab.run_random_steps(100)
 }

@@ -43,9 +43,9 @@
   background: var(--baize);
 }
 
-.half { display: flex; flex-direction: column; }
+.half { display: grid; grid-row: span 4; grid-template-columns: minmax(0, 1fr); grid-template-rows: subgrid; }
 .half > .paper { margin: 0.6rem 0.35rem 0 0.7rem; }
-.half > .paper:last-child { flex: 1; margin-block-end: 0.7rem; }
+.half > .papers { margin-block-end: 0.7rem; }
 .half-animal > .paper { margin-inline: 0.35rem 0.7rem; }
 
 .stage {
@@ -53,7 +53,7 @@
   display: flex;
   flex-direction: row-reverse;
   align-items: end;
-  height: 14.5rem;
+  min-height: 14.5rem;
   overflow: hidden;
   background: var(--wall);
 }
@@ -152,11 +152,27 @@
 .papers dt { color: var(--faded-ink); font-size: inherit; font-style: italic; }
 .papers .named { --cameo: 1.3rem; flex-direction: row-reverse; margin-block-end: 0.15rem; }
 
+@media (max-width: 74rem) {
+  .queue { flex-wrap: wrap; }
+  .queue [role="tab"] { --cameo: 1.9rem; flex: 1 1 6rem; align-content: start; font-size: 0.85rem; line-height: 1.2; white-space: normal; }
+}
+
 @media (max-width: 68rem) {
   .floor { grid-template-columns: minmax(0, 1fr); }
 }
 
-@media (max-width: 44rem) {
+@media (max-width: 50rem) {
   .desk { grid-template-columns: minmax(0, 1fr); }
-  .half > .paper { margin-inline: 0.5rem; }
+  .half > .paper { margin-inline: 0.4rem; padding-inline: 0.6rem; }
+  .queue { display: grid; grid-template-columns: repeat(4, minmax(0, 1fr)); gap: 0.3rem; }
+  .queue [role="tab"] { --cameo: 1.6rem; padding-inline: 0.15rem; font-size: 0.75rem; }
+  .ticket-number { inset-inline-start: 0.3rem; font-size: 0.9rem; }
+  .queue .ticket-marks { inset: 0.2rem 0.15rem auto auto; gap: 0; }
+  .ticket-marks svg { width: 0.8rem; height: 0.8rem; }
+  .stage { min-height: 12rem; }
+  .bubble { font-size: 0.95rem; }
+  .question { gap: 0.45rem; min-height: 2.7rem; }
+  .question button { min-height: 2.25rem; }
+  .ask { width: 7.1rem; }
+  .ask svg { display: none; }
 }

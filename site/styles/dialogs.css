@@ -1,5 +1,5 @@
 dialog { background: var(--paper); color: var(--ink); }
-dialog footer button:not(.primary, .danger) { background: var(--paper-dark); }
+:is(dialog footer, .confirm-buttons) button:not(.primary) { background: var(--paper-dark); }
 dialog::backdrop { background: #120c1acc; }
 dialog h2 { font-size: 1.3rem; }
 dialog h2:focus, .reason:focus { outline: none; }

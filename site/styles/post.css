@@ -1,16 +1,15 @@
 .report { display: grid; justify-items: center; gap: 1.1rem; padding-block: 0.8rem 1.8rem; }
 .report h2 { font-size: clamp(1.5rem, 4vw, 2.2rem); font-style: italic; font-weight: 400; text-align: center; outline: none; }
-.report .row { justify-content: center; }
 
 .seals { display: flex; flex-wrap: wrap; justify-content: center; gap: 0.8rem 2.5rem; padding: 0; list-style: none; }
-.seals li { display: flex; align-items: center; gap: 0.8rem; min-width: 18rem; margin: 0; }
+.seals li { display: flex; align-items: center; gap: 0.8rem; width: 19.5rem; margin: 0; }
 .seals h3 { font-size: 1.1rem; }
 .seals small { color: #b9aac4; font-style: italic; font-weight: 400; }
 .seals .earned h3, .seals .earned small { color: var(--brass); }
 
 .missed { border: 0; text-align: center; }
-.missed summary { display: inline list-item; color: var(--brass); cursor: pointer; }
-.missed ul { padding: 0.3rem 0 0; list-style: none; }
+.missed summary { justify-content: center; gap: 0.5rem; width: fit-content; margin-inline: auto; color: var(--brass); cursor: pointer; }
+.missed ul { display: grid; gap: 0.3rem; padding: 0.3rem 0 0; list-style: none; }
 
 .wax {
   display: grid;
@@ -47,3 +46,5 @@
 .letter .heart.full svg { fill: currentColor; }
 .signature { font-style: italic; text-align: end; }
 .postscript { padding-block-start: 0.5rem; border-block-start: 1px dashed var(--rule); color: #23408a; }
+
+.onward { justify-content: center; padding-block: 2rem; }

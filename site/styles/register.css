@@ -1,5 +1,8 @@
-.decisions { display: grid; grid-template-columns: repeat(auto-fill, minmax(17rem, 1fr)); gap: 0.6rem; }
+.decisions { display: grid; grid-template-columns: repeat(auto-fit, minmax(17rem, 1fr)); gap: 0.6rem; align-items: start; }
 .decisions .paper:focus { outline: none; }
+
+.next { grid-column: 1 / -1; }
+.next button { width: 100%; }
 
 .pairing { --cameo: 2.1rem; padding-block: 0.55rem; animation: appear 0.3s ease-out; }
 .pairing.new { background: #f9e4dc; }

@@ -10,7 +10,7 @@ type Drawer = casebook | handbook | calendar
 pub view Masthead() {
   var open: Drawer? = none
 
-  <header class="masthead">
+  <header class="masthead" id="top">
     <h1>"The Registry of Familiars"</h1>
     <p class="tally">
       "Secret bonds found: " <b>"{office.sitting.uncovered.size} of {office.day.secrets().size}"</b>

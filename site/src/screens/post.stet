@@ -4,6 +4,7 @@ import ../art/face { Mood }
 import ../art/portrait { Portrait }
 import ../office
 import ../rules/cast { Character }
+import ../rules/deal
 import ../rules/fortune { Hearts }
 import ../rules/outcome { Household }
 import ../words/letters
@@ -16,7 +17,20 @@ pub view Post() {
     <div class="letters">
       for home in outcome.households(office.sitting) { <Letter home={home}/> }
     </div>
+    <Onward/>
   </main>
+}
+
+view Onward() {
+  live next_day = office.number % deal.last_day + 1
+
+  <div class="row onward">
+    <button on.click={office.play(:reopen)}><Icon name={icons.undo_2}/>"Turn back the year"</button>
+    <button class="primary" on.click={office.start_day(@next_day)}>
+      "On to day {@next_day}"
+      <Icon name={icons.arrow_right}/>
+    </button>
+  </div>
 }
 
 view Letter(home: Household) {

@@ -24,6 +24,18 @@ pub view Queue() {
   </tabs.Tabs>
 }
 
+// On a phone this is far below the queue, so it brings the desk back into view.
+pub view NextPlease() {
+  fn call_next() {
+    office.call(office.queue[office.ticket_of(office.at_desk.witch) % office.queue.size].witch)
+    Window.scroll_to("top")
+  }
+
+  <div class="next">
+    <button on.click={call_next()}><Icon name={icons.concierge_bell}/>"Next, please!"</button>
+  </div>
+}
+
 view Marks(pair: Pair) {
   live halves = [pair.witch, pair.animal]
 

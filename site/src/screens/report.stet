@@ -2,30 +2,18 @@
 import icons { Icon }
 import ../office
 import ../rules/applicant { Applicant }
-import ../rules/deal
 import ../rules/outcome { Seal }
 import ../rules/sitting { Sitting }
 import ../rules/traits { Topic }
 import ../words/names { name, pair_name }
 
 pub view Report() {
-  live next_day = office.number % deal.last_day + 1
-
   <section class="report">
     <h2 tabindex="-1" autofocus>"One year later, the post comes"</h2>
     <ul class="seals">
       for seal in Seal.all { <Award seal={seal}/> }
     </ul>
     <Missed/>
-    <div class="row">
-      <button on.click={office.play(:reopen)}>
-        <Icon name={icons.undo_2}/>"Turn back the year"
-      </button>
-      <button class="primary" on.click={office.start_day(@next_day)}>
-        "On to day {@next_day}"
-        <Icon name={icons.arrow_right}/>
-      </button>
-    </div>
   </section>
 }
 

@@ -4,7 +4,7 @@ import ../office
 import ../rules/cast { Character }
 
 // These are only here to be looked at, so they give nothing away about the first day.
-const parade: List<(Character, Character)> = [(:cordelia, :owl), (:agatha, :toad), (:keziah, :cat)]
+const parade: List<(Character, Character)> = [(:agatha, :toad), (:cordelia, :owl), (:keziah, :cat)]
 
 pub view Welcome() {
   <main class="welcome">
