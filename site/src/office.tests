@@ -65,3 +65,14 @@ test "a save that was tampered with can't register anyone twice, or with a stran
   tab.visit("/")
   expect tab.texts(css(".entry")) == ["Hester & Winifred"]
 }
+
+test "a challenge that another tab has overtaken gets no answer" {
+  (first, second) = (open_office(), open_office())
+  first.click("Winifred: Any cravings?")
+  first.click("Challenge Winifred’s appetite")
+  first.click(css(".suspects b", text: "Dorcas"))
+  uncover(second, "Winifred", "Bryony")
+
+  first.click("Make the challenge")
+  expect first.count(css("dialog")) == 0 and tallies(first) == ["1 of 4", "0"]
+}
