@@ -10,6 +10,8 @@ test "the first day's queue is listed, and any pair can be called" {
     "Isolde & Mudge", "Juniper & Zebedee",
   ]
 
+  expect tab.texts(css(".ticket-number")).join("") == "123456"
+
   tab.click(css(".ticket-names", text: "Isolde & Mudge"))
   expect tab.texts(css(".counter")) == ["Isolde Wain, dream-miller", "Mudge the toad"]
   expect tab.attribute(css(".half-animal .stage .portrait"), "data-who") == "toad"
@@ -21,6 +23,7 @@ test "the papers give each one's own habits, their gifts and any earlier bond" {
     == ["arches a brow", "dreads ladders", "craves marmalade"]
   expect tab.texts(css(".gifts"))
     == ["a warm hearth and a dark corner", "a messenger and a lookout"]
+  expect tab.texts(css(".half-witch dt")) == ["Own habits", "Home has", "Earlier bond"]
   expect tab.texts(css(".earlier .named")) == ["Omen the raven"]
   expect tab.texts(css(".earlier .habit"))
     == ["bobs up and down", "dreads scarecrows", "craves raw eggs"]

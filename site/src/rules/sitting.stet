@@ -116,6 +116,7 @@ pub proof fn a_clue_uncovers_its_swap(start: Sitting, who: Character, topic: Top
   claim start.after(moves[0]).after(moves[1]).uncovered.has(who.paired_with(suspect))
 }
 
+// This is `play` as an expression, which a claim can use.
 pub fn Sitting.after(take self, move: Move) -> Sitting {
   @play(move)
   self

@@ -11,6 +11,8 @@ test "the casebook has only what the clerk has learned" {
   tab.click("Casebook")
 
   expect tab.texts(css("tbody .named")).size == 12
+  expect tab.texts(css("tbody td:nth-child(2)")).join("") == "112233445566"
+  expect tab.texts(css("tbody .own"))[1] == "puffs up, dreads scarecrows, craves dandelions"
   expect tab.texts(css("tbody .note")).filter(note => not note.is_empty())
     == ["arches a brow (fading), craves pickles", "fiery, and needs water", "Bryony", "Winifred"]
 }

@@ -7,6 +7,7 @@ test "naming the owner of a clue brings a confession, and each half gives a reas
   tab = open_office()
   challenge_craving(tab, "Winifred", "Bryony")
   expect tab.texts(css("dialog h2")) == ["A secret bond: Bryony & Winifred"]
+  expect tab.has_text(css("dialog .bubble"), "Yes. It’s Bryony")
 
   tab.click("Why did you leave Hester, Winifred?")
   tab.click("Why did you leave Tansy, Bryony?")
@@ -37,6 +38,17 @@ test "a habit from an earlier bond brings a complaint" {
   expect tallies(tab) == ["0 of 4", "1"]
 }
 
+test "a habit of the partner on paper brings a complaint, even from someone who has swapped" {
+  tab = open_office()
+  call(tab, "Bryony & Tansy")
+  challenge_craving(tab, "Bryony", "Winifred")
+  expect tab.has_text(
+    css("dialog .bubble"),
+    "Tansy craves dandelions, and is standing right beside me",
+  )
+  expect tallies(tab) == ["0 of 4", "1"]
+}
+
 test "the wrong suspect brings a complaint, and the clerk can try again" {
   tab = open_office()
   challenge_craving(tab, "Winifred", "Dorcas")
@@ -53,6 +65,9 @@ test "looking at the suspects costs nothing" {
   tab.click("Challenge Hester’s appetite")
   expect tab.texts(css(".declared b")) == ["Winifred", "Omen"]
   expect tab.texts(css(".suspects b")) == ["Russet", "Tansy", "Quibble", "Mudge", "Zebedee"]
+  expect tab.texts(css(".suspects small")) == [2, 3, 4, 5, 6].map(number => "ticket {number}")
+  expect tab.texts(css(".suspects .habit:last-of-type"))
+    == ["craves raw eggs", "craves dandelions", "craves paper", "craves moths", "craves paper"]
 
   expect tab.is_disabled("Make the challenge")
   tab.click(css(".suspects b", text: "Tansy"))

@@ -58,6 +58,7 @@ test "a perfect day earns all three seals" {
   expect tab.count(css(".earned")) == 3 and tab.count(css(".missed")) == 0
   expect letter_from(tab, "Griselda").contains("Mudge brings mushrooms")
   expect letter_from(tab, "Griselda").contains("P.S. from Mudge: There is mud here")
+  expect tab.attribute(css(".letter [data-who=griselda]"), "data-manner") == "blinks"
   expect letter_from(tab, "Winifred").contains("I have seized the village pond")
 }
 
