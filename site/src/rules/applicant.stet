@@ -53,6 +53,9 @@ pub fn Applicant.alibi(self, habit: Habit) -> Character? {
 
 // A clue is a borrowed habit that the papers don't account for.
 pub fn Applicant.clue(self, topic: Topic) -> Habit? {
+  claim (result is not none) == (@shows(topic) is some(habit) and @alibi(habit) is none)
+  claim result is none or result == @shows(topic)
+
   // A clue never points at someone who is faithful, and it always fits the secret partner.
   claim if result is some(habit) { @has_swapped() and @bonded.has(habit) }
 
