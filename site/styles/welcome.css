@@ -10,7 +10,7 @@
   padding: 2rem 4% 0;
   overflow: hidden;
   border-block-end: 14px solid #6f4429;
-  border-radius: 50% 50% 4px 4px / 75% 75% 4px 4px;
+  border-radius: 8rem 8rem 4px 4px;
   background: linear-gradient(#5a4160, #b0909e 55%, #d9b8a4);
 }
 
