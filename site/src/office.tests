@@ -76,3 +76,28 @@ test "a challenge that another tab has overtaken gets no answer" {
   first.click("Make the challenge")
   expect first.count(css("dialog")) == 0 and tallies(first) == ["1 of 4", "0"]
 }
+
+// This is the text that the first release saves, with every kind of move in it.
+test "a published save still opens on the same queue, notes and register" {
+  moves = [
+    `{"ask":["keziah",{"habit":"appetite"}]}`,
+    `{"ask":["keziah","home"]}`,
+    `{"challenge":{"who":"keziah","topic":"appetite","suspect":"hare"}}`,
+    `{"challenge":{"who":"keziah","topic":"appetite","suspect":"fox"}}`,
+    `{"stamp":{"witch":"keziah","animal":"goose"}}`,
+    `"close"`,
+    `"reopen"`,
+    `{"strike":{"witch":"keziah","animal":"goose"}}`,
+    `{"stamp":{"witch":"keziah","animal":"fox"}}`,
+  ]
+
+  tab = open_blank_tab()
+  tab.store(:local, "registry", `{"number":4,"moves":[` + moves.join(",") + "]\}")
+  tab.visit("/")
+  expect tab.texts(css(".ticket-names")) == [
+    "Keziah & Winifred", "Hester & Umbrella", "Cordelia & Tansy", "Lavinia & Zebedee",
+    "Dorcas & Mudge", "Isolde & Parson", "Griselda & Russet",
+  ]
+  expect tab.texts(css(".asked .note")) == ["craves raw eggs", "fiery, and needs a messenger"]
+  expect tallies(tab) == ["1 of 5", "1"] and tab.texts(css(".entry")) == ["Keziah & Russet (new)"]
+}
