@@ -1,0 +1,8 @@
+test "the papers give each witch her own name, and each animal its own kind" {
+  for witch in cast.all_of(:witch) { expect name(witch).lower_ascii() == witch.name }
+  for animal in cast.all_of(:animal) { expect full_name(animal).ends_with(" the {animal.name}") }
+}
+
+test "no two of the cast share a name" {
+  expect Set.of(Character.all.map(name)).size == Character.all.size
+}
