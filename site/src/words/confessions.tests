@@ -16,3 +16,45 @@ test "a denial says whether the suspect has the habit at all" {
   expect denial(:adder, :herons).contains("more than one in this queue dreads herons")
   expect denial(:cat, :herons).contains("where does it say that Vinegar dreads herons?")
 }
+
+// The words by which a player knows each reason, and the temper of whoever gives it.
+table telltale(motive: fortune.Motive, temper: Temper) -> Str {
+  :need    | _       => "I need"
+  :quarrel | :fiery  => "a worse temper than mine"
+  :quarrel | :gentle => "both so polite"
+  :quarrel | :merry  => "my best joke"
+  :quarrel | :aloof  => "cheerful at breakfast"
+  :kindred | :fiery  => "when I boil over"
+  :kindred | :gentle => "shouts at people for me"
+  :kindred | :merry  => "got the giggles"
+  :kindred | :aloof  => "without a word"
+  :whim    | _       => "no good reason"
+}
+
+fn names_in_order(words: Str) -> List<Character> {
+  named = Character.all.filter(who => words.contains(name(who)))
+  named.sorted_by(who => words.bytes.find_bytes(name(who)) else panic("the name has gone"))
+}
+
+test "every reason for a swap tells of its motive, and names the old partner before the new" {
+  for who in Character.all {
+    partners = Character.all.filter(other => other.kind != who.kind)
+    for left in partners {
+      for chose in partners.filter(other => other != left) {
+        (words, motive) = (reason_of(who, left, chose), fortune.motive(who, left, chose))
+        expect fortune.Motive.all.filter(it => words.contains(telltale(it, who.temper))) == [motive]
+        expect words.starts_with("I need {who.need.label}.") == (motive == :need)
+
+        // A whim is only about the new partner.
+        expect names_in_order(words) == if motive == :whim { [chose] } else { [left, chose] }
+      }
+    }
+  }
+}
+
+test "an admission names the secret partner, in the speaker's own temper" {
+  expect admission(:cordelia, :owl).contains("all RIGHT. Yes. It’s Parson,")
+  expect admission(:agatha, :owl).starts_with("Oh dear. I did tell Parson")
+  expect admission(:bryony, :owl).contains("got us! Come on over, Parson,")
+  expect admission(:hester, :owl).ends_with("Yes, I am bonded to Parson.")
+}
