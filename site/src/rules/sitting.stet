@@ -36,11 +36,23 @@ pub type Sitting {
   // Only an old pairing or an uncovered new one is registered, so nobody goes home with a stranger.
   claim every pair in @register.pairs { @day.is_on_paper(pair) or @uncovered.has(pair) }
 
-pub fn Sitting.new(take day: Day) -> Sitting { Sitting { day } }
+pub fn Sitting.new(take day: Day) -> Sitting {
+  claim identical(result.day, day) and not result.is_closed and result.register.pairs.is_empty()
+  claim result.asked.size == 0 and result.uncovered.size == 0 and result.complaints.size == 0
+
+  Sitting { day }
+}
 
 pub fn judge(applicant: Applicant, topic: Topic, suspect: Character) -> Verdict {
   claim (result == :confession)
     == (applicant.clue(topic) is not none and suspect == applicant.bonded)
+
+  // A complaint points to the papers just when they account for the habit, and to the right line.
+  claim if applicant.shows(topic) is some(habit) and applicant.alibi(habit) is some(partner) {
+    result == :accounted_for(partner)
+  } else {
+    result is not :accounted_for(_)
+  }
 
   habit = applicant.shows(topic) else return :wrong_suspect
   if applicant.alibi(habit) is some(partner) { return :accounted_for(partner) }
@@ -53,6 +65,8 @@ pub fn Sitting.has_asked(self, who: Character, question: Question) -> Bool {
 
 // The new pair that `who` is in, if it has been uncovered.
 pub fn Sitting.confessed_pair(self, who: Character) -> Pair? {
+  claim every pair: Pair { (result == pair) == (@uncovered.has(pair) and pair.has(who)) }
+
   applicant = try @day.applicants.get(who)
   pair = who.paired_with(applicant.bonded)
   if @uncovered.has(pair) { pair } else { none }
@@ -60,22 +74,85 @@ pub fn Sitting.confessed_pair(self, who: Character) -> Pair? {
 
 // A challenge needs a habit that the clerk has noted, and a secret that may still be kept.
 pub fn Sitting.can_challenge(self, who: Character, topic: Topic) -> Bool {
+  spec is_noted = @asked.has((who, :habit(topic)))
+  spec is_borrowed = @day.has(who) and @day.applicant(who).shows(topic) is not none
+  claim result == (is_noted and is_borrowed and (every pair in @uncovered { not pair.has(who) }))
+
   applicant = @day.applicants.get(who) else return false
   @has_asked(who, :habit(topic))
     and applicant.shows(topic) is not none
     and @confessed_pair(who) is none
 }
 
+// Any old pairing, and any new one that's been uncovered, may be registered if both halves are
+// free.
+spec fn Sitting.is_registrable(self, pair: Pair) -> Bool {
+  is_old = @day.applicants.get(pair.animal) is some(animal) and animal.on_paper == pair.witch
+  is_free = every line in @register.pairs {
+    line.witch != pair.witch and line.animal != pair.animal
+  }
+
+  (is_old or @uncovered.has(pair)) and is_free
+}
+
 pub fn Sitting.can_stamp(self, pair: Pair) -> Bool {
+  claim result == @is_registrable(pair)
+
   (@day.is_on_paper(pair) or @uncovered.has(pair)) and @register.has_room_for(pair)
 }
 
 // A move that isn't allowed does nothing.
 pub fn Sitting.play(edit self, move: Move) {
+  spec was = old self
+  spec is_open = not was.is_closed
+
   claim identical(@day, old @day)
   claim if old @is_closed and move != :reopen { identical(self, old self) }
-  claim if move is :stamp(pair) and not old @is_closed and old @can_stamp(pair) {
-    @register.pairs == old @register.pairs + [pair]
+
+  // Each move changes only its own part of the sitting.
+  claim match move {
+    :ask(_, _) => identical(self, Sitting { ..was, asked: @asked })
+    :challenge(_) =>
+      identical(self, Sitting { ..was, uncovered: @uncovered, complaints: @complaints })
+    :stamp(_) | :strike(_) => identical(self, Sitting { ..was, register: @register })
+    :close => identical(self, Sitting { ..was, is_closed: true })
+    :reopen => identical(self, Sitting { ..was, is_closed: false })
+  }
+
+  // Whatever the move, no note or confession is ever lost, and no complaint is ever wiped out.
+  claim @asked.has_all(was.asked)
+  claim @uncovered.has_all(was.uncovered) and @complaints.has_all(was.complaints)
+
+  // A question is noted if it's put to someone in the queue.
+  claim if is_open and move is :ask(who, question) {
+    every note: (Character, Question) {
+      @asked.has(note) == (was.asked.has(note) or (note == (who, question) and @day.has(who)))
+    }
+  }
+
+  // A challenge brings a confession or else a complaint, and never both.
+  claim if is_open and move is :challenge(made) {
+    spec is_heard = was.can_challenge(made.who, made.topic)
+    spec is_right =
+      is_heard and judge(@day.applicant(made.who), made.topic, made.suspect) == :confession
+
+    (every pair: Pair {
+      @uncovered.has(pair)
+        == (was.uncovered.has(pair) or (is_right and pair == made.who.paired_with(made.suspect)))
+    })
+      and (every other: Challenge {
+        @complaints.has(other)
+          == (was.complaints.has(other) or (is_heard and not is_right and other == made))
+      })
+  }
+
+  // A stamp adds its own line just when that's allowed, and striking out takes only that line.
+  claim if is_open and move is :stamp(pair) {
+    @register.pairs == was.register.pairs + if was.is_registrable(pair) { [pair] } else { [] }
+  }
+
+  claim if is_open and move is :strike(pair) {
+    @register.pairs == was.register.pairs.filter(line => line != pair)
   }
 
   if @is_closed and move != :reopen { return }
@@ -99,7 +176,15 @@ fn Sitting.challenge(edit self, challenge: Challenge) {
   }
 }
 
+spec fn played(day: Day, moves: [Move]) -> Sitting {
+  last = moves.last() else return Sitting(day)
+  played(day, moves[..moves.size - 1]).after(last)
+}
+
 pub fn replay(take day: Day, moves: [Move]) -> Sitting {
+  // Every saved move is played once, in order, from a clean start.
+  claim identical(result, played(day, moves))
+
   var sitting = Sitting(day)
   for move in moves { sitting.play(move) }
   sitting
