@@ -27,6 +27,9 @@ pub fn Applicant.shows(self, topic: Topic) -> Habit? {
     @bonded.has(habit) or @on_paper.has(habit) or (@earlier is some(former) and former.has(habit))
   }
 
+  // A question about fears is never answered with a craving.
+  claim if result is some(habit) { habit.topic == topic }
+
   match @sources[Int(topic)] {
     :nobody => none
     :bonded => @bonded.habit(topic)
@@ -36,7 +39,18 @@ pub fn Applicant.shows(self, topic: Topic) -> Habit? {
 }
 
 // A borrowed habit wears off, unless the present partner keeps it up.
-pub fn Applicant.is_fading(self, habit: Habit) -> Bool { not @bonded.has(habit) }
+pub fn Applicant.is_fading(self, habit: Habit) -> Bool {
+  claim result == (every own in @bonded.habits { own != habit })
+
+  not @bonded.has(habit)
+}
+
+// This is the Handbook's promise. The partner on paper is a former one only after a swap.
+pub proof fn a_fading_habit_is_a_former_partners(applicant: Applicant, topic: Topic, habit: Habit) {
+  require applicant.shows(topic) == habit and applicant.is_fading(habit)
+  claim applicant.clue(topic) is none
+  claim applicant.alibi(habit) is some(former) and former != applicant.bonded and former.has(habit)
+}
 
 // The partner in the papers who has this habit, and so accounts for it.
 pub fn Applicant.alibi(self, habit: Habit) -> Character? {
@@ -57,7 +71,7 @@ pub fn Applicant.clue(self, topic: Topic) -> Habit? {
   claim result is none or result == @shows(topic)
 
   // A clue never points at someone who is faithful, and it always fits the secret partner.
-  claim if result is some(habit) { @has_swapped() and @bonded.has(habit) }
+  claim if result is some(habit) { @bonded != @on_paper and @bonded.has(habit) }
 
   habit = try @shows(topic)
   if @alibi(habit) is none { habit } else { none }
@@ -67,6 +81,9 @@ pub fn Applicant.has_clue(self) -> Bool { Topic.all.any(topic => @clue(topic) is
 
 // Whether all of this applicant's clues could have come from the suspect.
 pub fn Applicant.clues_fit(self, suspect: Character) -> Bool {
+  claim result
+    == every topic: Topic { @clue(topic) is none or @clue(topic) == suspect.habit(topic) }
+
   Topic.all.all(topic => if @clue(topic) is some(habit) { suspect.has(habit) } else { true })
 }
 

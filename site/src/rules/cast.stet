@@ -45,11 +45,16 @@ pub fn Character.habit(self, topic: Topic) -> Habit {
   @habits[Int(topic)]
 }
 
-pub fn Character.has(self, habit: Habit) -> Bool { @habits.has(habit) }
+pub fn Character.has(self, habit: Habit) -> Bool {
+  claim result == (@habits[Int(habit.topic)] == habit)
+
+  @habits.has(habit)
+}
 
 // Puts a witch and an animal together, whichever comes first.
 pub fn Character.paired_with(self, other: Character) -> Pair {
   require @kind != other.kind
+  claim result.has(self) and result.has(other)
 
   if @kind == :witch {
     Pair { witch: self, animal: other }
@@ -58,4 +63,8 @@ pub fn Character.paired_with(self, other: Character) -> Pair {
   }
 }
 
-pub fn Pair.has(self, who: Character) -> Bool { @witch == who or @animal == who }
+pub fn Pair.has(self, who: Character) -> Bool {
+  claim result == (who == if who.kind == :witch { @witch } else { @animal })
+
+  @witch == who or @animal == who
+}
