@@ -10,12 +10,17 @@ pub type Day { pub readonly applicants: Map<Character, Applicant> }
   }
   // Each swap leaves clues, on one half or the other, that fit nobody else in the queue.
   claim every _, applicant in @applicants { is_traceable(@applicants, applicant) }
+  // An earlier partner is of the other kind, and isn't in the queue to be named as a suspect.
+  claim every who, applicant in @applicants {
+    if applicant.earlier is some(former) { former.kind != who.kind and not @applicants.has(former) }
+  }
 
 pub fn Day.of(take applicants: Map<Character, Applicant>) -> Day? {
   claim if result is some(day) { identical(day.applicants, applicants) }
 
   if not applicants.all((who, it) => it.who == who and is_matched(applicants, it)) { return none }
   if not applicants.all((_, it) => is_traceable(applicants, it)) { return none }
+  if not applicants.all((_, it) => has_a_possible_past(applicants, it)) { return none }
   Day { applicants }
 }
 
@@ -27,6 +32,11 @@ fn is_matched(all: Map<Character, Applicant>, applicant: Applicant) -> Bool {
     and applicant.on_paper.kind != applicant.who.kind
     and bonded.bonded == applicant.who
     and applicant.bonded.kind != applicant.who.kind
+}
+
+fn has_a_possible_past(all: Map<Character, Applicant>, applicant: Applicant) -> Bool {
+  former = applicant.earlier else return true
+  former.kind != applicant.who.kind and not all.has(former)
 }
 
 fn is_traceable(all: Map<Character, Applicant>, applicant: Applicant) -> Bool {
@@ -48,23 +58,48 @@ pub fn Day.applicant(self, who: Character) -> Applicant {
   @applicants.get(who) else panic("they aren't in today's queue")
 }
 
+// This and the next look at the witch's side, and their claims at the animal's.
 pub fn Day.is_on_paper(self, pair: Pair) -> Bool {
+  claim result == (@applicants.get(pair.animal) is some(animal) and animal.on_paper == pair.witch)
+
   @applicants.get(pair.witch) is some(witch) and witch.on_paper == pair.animal
 }
 
 pub fn Day.is_secret(self, pair: Pair) -> Bool {
+  claim result
+    == (@applicants.get(pair.animal) is some(animal)
+      and animal.bonded == pair.witch
+      and animal.on_paper != pair.witch)
+
   @applicants.get(pair.witch) is some(witch) and witch.has_swapped() and witch.bonded == pair.animal
 }
 
 // The pairs as their papers have them, in the order that they stand in the queue.
-pub fn Day.queue(self) -> List<Pair> { @witches().map(it => it.who.paired_with(it.on_paper)) }
+pub fn Day.queue(self) -> List<Pair> {
+  claim every pair: Pair { result.has(pair) == @is_on_paper(pair) }
+
+  // Everyone holds a ticket, and no witch holds two.
+  claim every who, applicant in @applicants { result.has(who.paired_with(applicant.on_paper)) }
+  claim result.all_distinct(pair => pair.witch)
+
+  @witches().map(it => it.who.paired_with(it.on_paper))
+}
 
 // The pairs that have formed on the quiet.
 pub fn Day.secrets(self) -> List<Pair> {
+  claim every pair: Pair { result.has(pair) == @is_secret(pair) }
+  claim result.all_distinct(pair => pair.witch)
+
   @witches().filter(it => it.has_swapped()).map(it => it.who.paired_with(it.bonded))
 }
 
-fn Day.witches(self) -> List<Applicant> { @applicants.values().filter(it => it.who.kind == :witch) }
+fn Day.witches(self) -> List<Applicant> {
+  claim every it in result { it.who.kind == :witch and @applicants.get(it.who) == it }
+  claim every who, it in @applicants { who.kind != :witch or result.has(it) }
+  claim result.all_distinct(it => it.who)
+
+  @applicants.values().filter(it => it.who.kind == :witch)
+}
 
 // Whether the clerk, by questioning `who`, can find habits that their papers don't account for,
 // and that nobody in the queue but `partner` has all of.

@@ -28,3 +28,21 @@ test "a bond that only one half knows of is refused" {
   applicants[:cat].bonded = :bryony
   expect Day.of(applicants) is none
 }
+
+test "an earlier partner who is in the queue, or of the wrong kind, is refused" {
+  var applicants = sample_applicants()
+  applicants[:hester].earlier = each(Character.cat, Character.adder, Character.keziah)
+  expect Day.of(applicants) is none
+}
+
+test "papers that only one half agrees with are refused" {
+  var applicants = sample_applicants()
+  applicants[:adder].on_paper = :agatha
+  expect Day.of(applicants) is none
+}
+
+test "a pair with one half missing from the queue is refused" {
+  var applicants = sample_applicants()
+  _ = applicants.swap_remove(each(Character.hester, Character.adder, Character.cat))
+  expect Day.of(applicants) is none
+}
