@@ -31,6 +31,9 @@ pub fn households(sitting: Sitting) -> List<Household> {
     sitting.day.has(home.writer) and home.partner == sitting.register.partner_of(home.writer)
   }
 
+  // An animal writes only if it's alone, since its news with a witch is worded as a postscript.
+  claim every home in result { home.writer.kind == :witch or home.partner is none }
+
   var homes = List<Household>()
   for writer, _ in sitting.day.applicants {
     invariant every home in homes {
@@ -101,10 +104,27 @@ fn best_gain(pairs: [Pair], register: Register) -> Int {
 pub type Seal = sharp_eye | light_touch | kind_heart
 
 pub fn has_earned(sitting: Sitting, seal: Seal) -> Bool {
+  // The Sharp Eye is for a clerk who missed nothing.
+  claim if seal == :sharp_eye {
+    result == every pair: Pair {
+      sitting.uncovered.has(pair) or not sitting.day.is_secret(pair)
+    }
+  }
+
+  proof counting_finds_any_missed(sitting.uncovered.keys(), sitting.day.secrets())
   match seal {
     :sharp_eye => sitting.uncovered.size == sitting.day.secrets().size
     // Nobody complains about a clerk who does nothing, but that earns no seal.
     :light_touch => sitting.complaints.size == 0 and sitting.uncovered.size > 0
     :kind_heart => total_hearts(sitting) == most_hearts(sitting.day)
   }
+}
+
+proof fn counting_finds_any_missed(found: [Pair], secrets: [Pair]) {
+  require found.all_distinct(pair => pair) and secrets.all_distinct(pair => pair.witch)
+  require every pair in found { secrets.has(pair) }
+  claim (found.size == secrets.size) == every pair in secrets { found.has(pair) }
+
+  pigeonhole(found, pair => pair, secrets)
+  if every pair in secrets { found.has(pair) } { pigeonhole(secrets, pair => pair, found) }
 }

@@ -41,6 +41,13 @@ test "the seals are earned separately" {
   expect Seal.all.map(seal => has_earned(rude, seal)) == [true, false, false]
 }
 
+test "one confession and no complaint earns the Light Touch alone" {
+  day = sample_day()
+  partway = replay(day, uncover_all(day)[..2])
+  expect partway.uncovered.size == 1
+  expect Seal.all.map(seal => has_earned(partway, seal)) == [false, true, false]
+}
+
 test "the most hearts are what the best of all possible stampings brings" {
   day = deal.deal(each(1..=12))
   start = replay(day, uncover_all(day))
@@ -57,4 +64,36 @@ test "the most hearts are what the best of all possible stampings brings" {
   }
 
   expect most_hearts(day) == best
+}
+
+// Every way that the day could end, by stamping any of the pairs.
+fn all_endings(start: Sitting, pairs: [Pair]) -> List<Sitting> {
+  var endings: List<Sitting> = [start]
+  for pair in pairs {
+    stamped = endings.filter(it => it.can_stamp(pair)).map(it => it.after(:stamp(pair)))
+    endings.append(stamped)
+  }
+
+  endings
+}
+
+test "on every day, the Kind Heart is for the best register and not the next best" {
+  set_time_limit(120s)
+  for number in 1..=deal.last_day {
+    day = deal.deal(number)
+    endings = all_endings(replay(day, uncover_all(day)), day.queue() + day.secrets())
+
+    // This counts one by one, where the report counts by households.
+    totals = endings.map(
+      it => day.applicants.keys().sum(who => fortune.hearts(who, it.register.partner_of(who)))
+    )
+
+    expect endings.map(total_hearts) == totals
+    expect totals.max() == most_hearts(day)
+
+    ranks = List.filled_by(totals.size, i => i).sorted_by(i => -totals[i])
+    (best, runner_up) = (ranks[0], ranks[totals.count(total => total == totals[ranks[0]])])
+    expect has_earned(endings[best], :kind_heart)
+      and not has_earned(endings[runner_up], :kind_heart)
+  }
 }
