@@ -101,3 +101,30 @@ test "a published save still opens on the same queue, notes and register" {
   expect tab.texts(css(".asked .note")) == ["craves raw eggs", "fiery, and needs a messenger"]
   expect tallies(tab) == ["1 of 5", "1"] and tab.texts(css(".entry")) == ["Keziah & Russet (new)"]
 }
+
+test "a question about closing the office goes away when another tab changes the day" {
+  (first, second) = (open_office(), open_office())
+  first.click("Close the office")
+  expect first.is_visible("Leave them alone")
+  second.click("Day 1")
+  second.type(css("dialog input"), "2")
+  second.click("Start that day")
+  expect not first.is_visible("Leave them alone") and first.count(css(".letter")) == 0
+
+  first.click("Close the office")
+  first.click("Leave them alone")
+  expect first.count(css(".letter")) == 12 and first.is_visible("Day 2")
+}
+
+test "nobody is left alone without a warning, though another tab strikes them out meanwhile" {
+  (first, second) = (open_office(), open_office())
+  first.click("Register Hester & Winifred")
+  first.click("Close the office")
+  expect not first.has_text(css("dialog"), "Hester")
+  second.click("Strike out Hester & Winifred")
+
+  first.click("Leave them alone")
+  expect first.has_text(css("dialog"), "Hester") and first.count(css(".letter")) == 0
+  first.click("Leave them alone")
+  expect first.count(css(".letter")) == 12
+}

@@ -5,30 +5,37 @@ import ../office
 import ../rules/outcome
 import ../words/names { name, pair_name }
 
-action close_office(left_out: List<Text>) {
-  skip if running
-
-  if not left_out.is_empty() {
-    detail =
-      "These aren’t in the register, and will each spend the year alone: {left_out.join(", ")}."
-    if not await dialog.confirm(
-      "Close the office?",
-      detail: detail,
-      accept: "Leave them alone",
-      decline: "Not yet",
-    ) {
-      return
-    }
-  }
-
-  office.play(:close)
-}
-
 pub view Book() {
+  var is_closing = false
   live pairs = office.sitting.register.pairs
   live left_out = outcome.households(office.sitting)
     .filter(home => home.partner is none)
     .map(home => name(home.writer))
+
+  // Unlike an action, a task stops when its view goes. So an answer can't close a day that another
+  // tab has started since the question was asked.
+  task close_office {
+    run while @is_closing
+
+    // Another tab may strike someone out while the question is open, and then it's asked again.
+    var warned_of = List<Text>()
+    while not @left_out.all(who => warned_of.has(who)) {
+      warned_of = @left_out
+      is_agreed = await dialog.confirm(
+        "Close the office?",
+        detail: "These aren’t in the register, and will each spend the year alone: {warned_of.join(", ")}.",
+        accept: "Leave them alone",
+        decline: "Not yet",
+      )
+      if not is_agreed {
+        @is_closing = false
+        return
+      }
+    }
+
+    office.play(:close)
+    @is_closing = false
+  }
 
   <section class="paper book" aria-label="The register" tabindex="-1">
     <h3>"The register · {@pairs.size} of {office.queue.size}"</h3>
@@ -50,7 +57,7 @@ pub view Book() {
         </li>
       }
     </ol>
-    <button class="close" class.primary={@left_out.is_empty()} on.click={close_office(@left_out)}>
+    <button class="close" class.primary={@left_out.is_empty()} on.click={@is_closing = true}>
       <Icon name={icons.mail}/>
       "Close the office"
     </button>
