@@ -1,5 +1,5 @@
 import test_tabs { BrowserTab, css }
-import ./clerk { call, challenge_craving, open_office, uncover }
+import ./clerk { call, challenge_craving, open_office, tallies, uncover }
 
 with test_tabs
 
@@ -98,4 +98,17 @@ test "closing early can be called off, or taken back" {
 
   tab.click("Turn back the year")
   expect tab.texts(css(".entry")) == ["Hester & Winifred"]
+}
+
+test "turning back the year keeps the notes, the confessions and the complaints" {
+  tab = open_office()
+  challenge_craving(tab, "Hester", "Russet")
+  tab.click("Back to the desk")
+  uncover(tab, "Winifred", "Bryony")
+  tab.click("Close the office")
+  tab.click("Leave them alone")
+
+  tab.click("Turn back the year")
+  expect tallies(tab) == ["1 of 4", "1"]
+  expect tab.texts(css(".asked .note")) == ["craves raw eggs (fading)", "craves pickles"]
 }
