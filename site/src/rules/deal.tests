@@ -1,3 +1,4 @@
+import ./outcome
 import ./traits { Habit, Topic }
 
 // The habits of `who` that the clerk can't find on any partner in their papers.
@@ -44,6 +45,16 @@ test "every day can be dealt, and its evidence has just one explanation" {
     formers = day.applicants.values().filter_map(it => it.earlier)
     expect formers.size == 6 and Set.of(formers).size == 6 and formers.all(who => not day.has(who))
     expect day.applicants.all((who, it) => it.earlier?.kind != who.kind)
+  }
+}
+
+test "on every day, it's a mistake to let every swap stand, and a mistake to let none" {
+  set_time_limit(120s)
+  for number in 1..=last_day {
+    day = deal(number)
+    bonds = day.queue().map(pair => Pair { ..pair, animal: day.applicant(pair.witch).bonded })
+    expect bonds.sum(fortune.hearts_together) < outcome.most_hearts(day)
+    expect day.queue().sum(fortune.hearts_together) < outcome.most_hearts(day)
   }
 }
 
