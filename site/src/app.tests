@@ -54,6 +54,15 @@ test "the handbook says how tempers get on" {
   expect tab.count(css("dialog")) == 0
 }
 
+test "the handbook gives the hearts that the rules are proved to give" {
+  tab = open_office()
+  tab.click("Handbook")
+  expect tab.is_visible(
+    "Together: two hearts if the partner meets their need. Two more if their tempers suit, one if they rub along, and none if they grate."
+  )
+  expect tab.has_text(css("dialog"), "Alone: one heart if their need can be had anyway")
+}
+
 test "the bell calls each pair in turn, and then the first again" {
   tab = open_office()
   for witch in ["Griselda", "Bryony", "Dorcas", "Isolde", "Juniper", "Hester"] {

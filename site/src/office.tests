@@ -28,6 +28,14 @@ test "a day can be chosen, and starts clean" {
   expect tallies(tab) == ["0 of 6", "0"] and tab.count(css(".asked")) == 0
 }
 
+test "starting the day over calls the first pair again" {
+  tab = open_office()
+  tab.click("Next, please!")
+  tab.click("Day 1")
+  tab.click("Start that day")
+  expect tab.texts(css(".counter")) == ["Hester Quill, bookseller", "Winifred the goose"]
+}
+
 test "after the last day comes the first" {
   tab = open_blank_tab()
   tab.store(:local, "registry", `{"number":365,"moves":["close"]}`)

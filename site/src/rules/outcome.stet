@@ -3,7 +3,7 @@ import ./cast { Character, Pair }
 import ./day { Day }
 import ./fortune
 import ./register { Register }
-import ./sitting { Sitting }
+import ./sitting { Challenge, Sitting }
 
 // A witch writes for herself and her animal, and anyone who was left alone writes for themselves.
 pub data Household { key writer: Character, partner: Character? }
@@ -109,6 +109,11 @@ pub fn has_earned(sitting: Sitting, seal: Seal) -> Bool {
     result == every pair: Pair {
       sitting.uncovered.has(pair) or not sitting.day.is_secret(pair)
     }
+  }
+
+  // No complaint is ever overlooked.
+  claim if seal == :light_touch and result {
+    every challenge: Challenge { not sitting.complaints.has(challenge) }
   }
 
   proof counting_finds_any_missed(sitting.uncovered.keys(), sitting.day.secrets())

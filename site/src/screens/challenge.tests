@@ -64,6 +64,7 @@ test "looking at the suspects costs nothing" {
   tab.click("Hester: Any cravings?")
   tab.click("Challenge Hester’s appetite")
   expect tab.texts(css(".declared b")) == ["Winifred", "Omen"]
+  expect tab.texts(css(".declared small")) == ["on paper", "earlier bond"]
   expect tab.texts(css(".suspects b")) == ["Russet", "Tansy", "Quibble", "Mudge", "Zebedee"]
   expect tab.texts(css(".suspects small")) == [2, 3, 4, 5, 6].map(number => "ticket {number}")
   expect tab.texts(css(".suspects .habit:last-of-type"))

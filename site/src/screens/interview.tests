@@ -16,6 +16,9 @@ test "an answer is spoken, and noted beside its question" {
     tab.click("Winifred: {question}")
   }
 
+  expect tab.texts(css(".half-animal .bubble")) == [
+    "I need water. I will not be offered a bucket again. And they say I have a temper. WHO says so?",
+  ]
   expect tab.texts(css(".half-animal .note"))
     == ["arches a brow (fading)", "nothing borrowed", "craves pickles", "fiery, and needs water"]
 }

@@ -112,3 +112,44 @@ test "turning back the year keeps the notes, the confessions and the complaints"
   expect tallies(tab) == ["1 of 4", "1"]
   expect tab.texts(css(".asked .note")) == ["craves raw eggs (fading)", "craves pickles"]
 }
+
+test "a letter is shown whole, from a pair or from someone alone" {
+  tab = open_office()
+  register_as_on_paper(tab, ["Isolde & Mudge"])
+  tab.click("Close the office")
+  tab.click("Leave them alone")
+
+  expect tab.texts(css("[aria-label='Letter from Isolde'] p")) == [
+    "Dear Clerk,",
+    "I can tell you now that I was really bonded to Russet that day. You never spotted it, so I went home with Mudge.",
+    "Mudge never notices me go. I’ve been round the mill wheel four times. Neither of us likes to say what’s wrong, so we’ve both been quietly hurt since spring.",
+    "Yours wretchedly, Isolde",
+    "P.S. from Mudge: There is mud here up to my eyes. I have not been dry once. Things could be worse.",
+  ]
+
+  expect tab.texts(css("[aria-label='Letter from Quibble'] p")) == [
+    "Dear Clerk,",
+    "You left me out of your book, so I said goodbye to Dorcas and went home alone.",
+    "No hearth, chief. It’s back to the drain for me. I think of something funny, and turn round, and there’s nobody there.",
+    "Yours wretchedly, Quibble",
+  ]
+}
+
+test "each seal says whether it was awarded, and why" {
+  tab = open_office()
+  tab.click("Close the office")
+  tab.click("Leave them alone")
+  expect tab.texts(css(".seals p"))[1] == "Nobody complained, but you challenged nobody."
+
+  tab.click("Turn back the year")
+  uncover(tab, "Winifred", "Bryony")
+  tab.click("Close the office")
+  tab.click("Leave them alone")
+  expect tab.texts(css(".seals h3"))
+    == ["The Sharp Eye withheld", "The Light Touch awarded", "The Kind Heart withheld"]
+  expect tab.texts(css(".seals p"))[..2]
+    == ["You found 1 of 4 secret bonds.", "Nobody complained about you."]
+
+  tab.click("What did I miss?")
+  expect tab.texts(css(".missed b")) == ["Hester & Tansy:", "Griselda & Mudge:", "Isolde & Russet:"]
+}

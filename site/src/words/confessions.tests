@@ -13,6 +13,7 @@ test "a reason names the right partner, in the speaker's own temper" {
 }
 
 test "a denial says whether the suspect has the habit at all" {
+  expect denial(each(Character.adder, Character.cat), :herons).contains("? We’ve never met.")
   expect denial(:adder, :herons).contains("more than one in this queue dreads herons")
   expect denial(:cat, :herons).contains("where does it say that Vinegar dreads herons?")
 }

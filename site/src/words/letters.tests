@@ -21,6 +21,17 @@ test "a letter opens with what the clerk knew and did" {
   expect letter(:cat, none, []).opening.contains("bonded to Agatha that day. You left me out")
 }
 
+test "a swap that was missed is told of, even if the clerk found another" {
+  expect letter(:bryony, :cat, caught).opening
+    .ends_with("bonded to Mudge that day. You never spotted it, so I went home with Vinegar.")
+  expect letter(:toad, none, caught).opening.contains("bonded to Bryony that day. You left me out")
+}
+
+test "someone faithful who is left alone has no secret to tell" {
+  expect letter(:hester, none, []).opening
+    == "You left me out of your book, so I said goodbye to Sibyl and went home alone."
+}
+
 test "each half reports on their own need, and the witch on their tempers" {
   lopsided = letter(:bryony, :toad, [])
   expect lopsided.news.starts_with("Mudge won’t carry letters")
