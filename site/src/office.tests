@@ -136,3 +136,42 @@ test "nobody is left alone without a warning, though another tab strikes them ou
   first.click("Leave them alone")
   expect first.count(css(".letter")) == 12
 }
+
+// A tab that's frozen in the background doesn't hear what the others save.
+test "a tab that missed a change of day makes no move on the new day" {
+  tab = open_blank_tab()
+  tab.store(:local, "registry", `{"number":4,"moves":[]}`)
+  tab.visit("/")
+
+  elsewhere = json.encode(Saved { number: each(3, 5) })
+  tab.store(:local, "registry", elsewhere, is_heard: false)
+  tab.click("Register Keziah & Winifred")
+  expect tab.stored(:local, "registry") == elsewhere
+}
+
+test "a tab that missed a stamp keeps it, and can't enter the same animal again" {
+  tab = open_office()
+  uncover(tab, "Winifred", "Bryony")
+  var elsewhere = json.decode<Saved>(tab.stored(:local, "registry") else panic("nothing was saved"))
+  elsewhere.moves.push(:stamp(Pair { witch: :hester, animal: :goose }))
+  tab.store(:local, "registry", json.encode(elsewhere), is_heard: false)
+
+  tab.click("Register Bryony & Winifred")
+  expect tab.texts(css(".entry")) == ["Hester & Winifred"]
+}
+
+test "a save that can't be read gives a clean first day" {
+  damaged = each(
+    `{"number":4,"moves":[{"ask":["kez`,
+    `{"number":0,"moves":[]}`,
+    `{"number":366,"moves":[]}`,
+    `{"number":4,"moves":[{"stamp":{"witch":"goose","animal":"keziah"}}]}`,
+  )
+
+  tab = open_blank_tab()
+  tab.store(:local, "registry", damaged)
+  tab.visit("/")
+  tab.click("Open the office")
+  tab.click("Register Hester & Winifred")
+  expect tab.is_visible("Day 1") and tab.texts(css(".entry")) == ["Hester & Winifred"]
+}

@@ -31,6 +31,7 @@ test "the outlook for a pairing has only what the clerk has asked about" {
 
   call(tab, "Isolde & Mudge")
   tab.click("Isolde: How is home?")
+  expect tab.texts(css(".outlook li")) == ["Isolde goes without a lookout", "Ask Mudge about home"]
   tab.click("Mudge: How is home?")
   expect tab.texts(css(".outlook .bad"))
     == ["Isolde goes without a lookout", "Tempers grate: gentle and gentle"]
