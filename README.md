@@ -21,16 +21,36 @@ It's written in Stet, whose pages are experimental. It has been tried only in Ch
 | Rule | How it's known | In site/src/rules/ |
 |-|-|-|
 | Every borrowed habit is one that a present or former partner has. | Proved. | applicant.stet |
-| Each swap leaves clues that fit one secret partner and nobody else in the queue. | Checked on every deal, by a check that's proved. That all 365 days can be dealt is tested, and so is that each day's evidence has just one explanation. | day.stet |
+| A fading habit is a former partner's, who is in the papers, and it's never a clue. | Proved. | applicant.stet |
+| Each swap leaves clues that fit one secret partner and nobody else in the queue. An earlier partner is of the other kind, and isn't in the queue. | Checked on every deal, by a check that's proved. That all 365 days can be dealt is tested, and so is that each day's evidence has just one explanation. | day.stet |
+| The queue lists every pair on paper, once. | Proved. | day.stet |
 | Nobody who is faithful shows a clue, or confesses. | Proved. | applicant.stet, sitting.stet |
-| While the office is open, asking about a clue and naming its owner always uncovers the bond. | Proved. | sitting.stet |
+| While the office is open, asking about a clue and naming the secret partner always uncovers the bond. Until it's uncovered, any other challenge of a noted habit brings a complaint. | Proved. | sitting.stet |
 | No witch or animal is registered twice. | Proved. | register.stet |
-| Only a pairing on paper, or a secret one that's been uncovered, is registered. | Proved. | sitting.stet |
+| While the office is open, a stamp is entered just when both halves are free, and the pairing is on paper or has been uncovered. Nothing else gets into the register, and striking out removes only its own line. | Proved. | sitting.stet |
+| Each move changes only its own part of the day. None loses a note, a confession or a complaint, and "Turn back the year" only reopens the office. | Proved. Starting a day isn't a move, and clears everything. | sitting.stet |
+| A saved game is its moves, each played once and in order from a clean start. | Proved. Saving them and reading them back is only tested. | sitting.stet |
 | Everyone in the queue is in exactly one of the households that write, with their registered partner or alone. | Proved. | outcome.stet |
-| Someone with a partner has all four hearts just when their need is met and their tempers suit, and none just when it's unmet and they grate. Nobody who's alone has all four. | Proved. The exact counts in between, and for those alone, are only tested. | fortune.stet |
+| Everyone has exactly the hearts that the Handbook gives for their need and temper, with a partner or alone. Nobody who's alone has all four, or more than they'd have with a partner who meets their need and doesn't grate. | Proved. Each temper is proved to suit one and grate on one, but which ones is only tested. | fortune.stet |
 | A need, a quarrel or a kindred temper is given as the reason for a swap only when it's so. | Proved of the motive that's picked. Its wording is only tested. | fortune.stet |
+| The Sharp Eye is awarded just when every secret bond was uncovered, and the Light Touch never after a complaint. | Proved. The rest about the seals is only tested. | outcome.stet |
 
-The rest is only tested: the words of the interviews and letters, the seals and the best possible score, saving, and all that the page draws. The tests read a sample of the writing and not every line, and no test judges the drawings or their movement.
+The proofs stop at the rules. No claim says what the words mean, what the page draws, or which move a button makes.
+
+### What's only tested
+
+These are tried in every case:
+- **The days don't change.** All 365, and the cast's needs, tempers, gifts and habits, are compared with a record of them, in rules/published.tests.
+- **Every day has something to decide,** and its best possible score is the best of all its registers.
+- **An answer tells of the right habit or temper,** and says "fading" just when the habit is.
+- **A letter tells of the right need, tempers and hearts,** for all 144 pairs and all 24 who could be alone.
+- **A reason for a swap tells of the right motive and partners.**
+
+The last three know a line by a few telltale words, so they catch one that's in the wrong place. If you rewrite a line, choose its words again, since no test can tell what it means.
+
+These are tried on examples: the letters' openings, admissions and complaints, saving, several tabs at once, and all that the page shows. Six days are solved through the page, from only what's on the screen.
+
+No test judges the drawings, whether a portrait is of the right character, or whether a greeting or a whim suits its speaker. A test checks which animation each manner names, but not how it looks.
 
 ## What I decided
 
@@ -39,7 +59,8 @@ The rest is only tested: the words of the interviews and letters, the seals and 
 - An earlier partner is one of the cast who isn't in today's queue. Their fading habits are the red herrings.
 - The letters follow the register, and not the secret bond. Some are happier alone, so the best register may leave a pair out.
 - "Turn back the year" reopens the same day, to try other decisions. The seals are then worked out afresh.
-- Only the day's number and the moves are saved. So a change to the dealing, or to the cast, changes the queue under anyone's saved game.
+- Only the day's number and the moves are saved. So a change to the dealing, or to the cast, would change the queue under anyone's saved game, and a test refuses it.
+- Tabs share one game. "Close the office?" goes away if another tab changes the day, and is asked again if that tab has left someone else out.
 
 ## The code
 

@@ -1,4 +1,5 @@
 // Deals each day's queue from its number. This only proposes days, and `Day.of` decides.
+// Saved games rely on every draw here staying as it is: see published.tests.
 import random { Rng }
 import ./applicant { Applicant, Source }
 import ./cast { Character, Pair }

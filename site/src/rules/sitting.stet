@@ -84,8 +84,7 @@ pub fn Sitting.can_challenge(self, who: Character, topic: Topic) -> Bool {
     and @confessed_pair(who) is none
 }
 
-// Any old pairing, and any new one that's been uncovered, may be registered if both halves are
-// free.
+// An old pairing, or a new one that's been uncovered, may be registered if both halves are free.
 spec fn Sitting.is_registrable(self, pair: Pair) -> Bool {
   is_old = @day.applicants.get(pair.animal) is some(animal) and animal.on_paper == pair.witch
   is_free = every line in @register.pairs {
