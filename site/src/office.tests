@@ -1,6 +1,6 @@
 import test_tabs { css, open_blank_tab }
 import ./rules/cast { Pair }
-import ./screens/clerk { open_office, tallies, uncover }
+import ./screens/clerk { open_office, open_saved, tallies, uncover }
 
 with test_tabs
 
@@ -158,6 +158,38 @@ test "a tab that missed a stamp keeps it, and can't enter the same animal again"
 
   tab.click("Register Bryony & Winifred")
   expect tab.texts(css(".entry")) == ["Hester & Winifred"]
+}
+
+test "a tab that's still showing yesterday's letters doesn't wipe today's notes" {
+  tab = open_saved(`{"number":3,"moves":["close"]}`)
+  elsewhere = json.encode(Saved { number: 4, moves: [:ask(:keziah, :home)] })
+  tab.store(:local, "registry", elsewhere, is_heard: false)
+
+  tab.click("On to day 4")
+  expect tab.texts(css(".asked .note")) == ["fiery, and needs a messenger"]
+}
+
+test "a tab that missed a striking out doesn't leave that pair alone with no warning" {
+  stamps = deal.deal(1).queue().map(pair => Move.stamp(pair))
+  tab = open_saved(json.encode(Saved { moves: stamps }))
+  elsewhere = Saved { moves: stamps + [:strike(Pair { witch: :hester, animal: :goose })] }
+  tab.store(:local, "registry", json.encode(elsewhere), is_heard: false)
+
+  tab.click("Close the office")
+  expect tab.count(css(".letter")) == 0 and tab.texts(css(".entry")).size == 5
+  tab.click("Close the office")
+  expect tab.has_text(css("dialog"), "alone: Hester, Winifred.")
+}
+
+test "a tab that missed a fresh start shows no confession that doesn't count" {
+  tab = open_office()
+  tab.click("Winifred: Any cravings?")
+  tab.click("Challenge Winifred’s appetite")
+  tab.click(css(".suspects b", text: "Bryony"))
+  tab.store(:local, "registry", json.encode(Saved {}), is_heard: false)
+
+  tab.click("Make the challenge")
+  expect tab.count(css("dialog")) == 0 and tallies(tab) == ["0 of 4", "0"]
 }
 
 test "a save that can't be read gives a clean first day" {

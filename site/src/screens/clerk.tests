@@ -1,9 +1,17 @@
 // Steps that the page tests share.
-import test_tabs { BrowserTab, css, open_tab }
+import test_tabs { BrowserTab, css, open_blank_tab, open_tab }
 
 pub fn open_office() -> BrowserTab {
   tab = open_tab("/")
   tab.click("Open the office")
+  tab
+}
+
+// Opens the page in a browser that has this text saved.
+pub fn open_saved(saved: Str) -> BrowserTab {
+  tab = open_blank_tab()
+  tab.store(:local, "registry", saved)
+  tab.visit("/")
   tab
 }
 
