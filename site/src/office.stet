@@ -6,7 +6,7 @@ import ./rules/cast { Character }
 import ./rules/deal { DayNumber }
 import ./rules/sitting as sittings { Move }
 
-data Saved { number: DayNumber = 1, moves: List<Move> = [] }
+internal data Saved { number: DayNumber = 1, moves: List<Move> = [] }
 Saved is Json
 
 live store = storage.slot("registry", Saved {})
