@@ -8,6 +8,9 @@ import ./screens/post { Post }
 import ./screens/queue { NextPlease, Queue }
 import ./screens/welcome { Welcome }
 
+// Every save goes through the one function that knows about other tabs.
+claim never uses Storage.set except [office.save]
+
 view Page() {
   <div class="office light">
     if office.is_new_here {

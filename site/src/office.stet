@@ -26,17 +26,26 @@ pub live at_desk = @queue.first_where(pair => @called is some(who) and pair.has(
 
 pub fn enter() { @has_entered = true }
 
-pub fn play(move: Move) {
-  today = @number
-
-  // Another tab may have gone on to another day, where this move would mean something else.
-  @store.change(saved => if saved.number == today { saved.moves.push(move) })
+// A tab that was frozen may have missed another's save, and then the clerk's press was about a game
+// that has gone. In that case this only brings the tab up to date, and returns false.
+fn save(next: Saved) -> Bool {
+  shown = @store.value
+  @store.change(saved => {
+    is_current = saved == shown
+    if is_current { saved = copy next }
+    is_current
+  })
 }
 
-pub fn start_day(chosen: DayNumber) {
-  @store.set(Saved { number: chosen })
+// This and `start_day` return whether the change was made.
+pub fn play(move: Move) -> ignorable Bool {
+  save(Saved { ..@store.value, moves: @store.value.moves + [move] })
+}
+
+pub fn start_day(chosen: DayNumber) -> ignorable Bool {
   @called = none
   enter()
+  save(Saved { number: chosen })
 }
 
 pub fn call(who: Character) { @called = who }

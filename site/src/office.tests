@@ -192,6 +192,19 @@ test "a tab that missed a fresh start shows no confession that doesn't count" {
   expect tab.count(css("dialog")) == 0 and tallies(tab) == ["0 of 4", "0"]
 }
 
+test "the day goes on while storage is full, and is saved once there's room" {
+  tab = open_office()
+  tab.click("Hester: Any fears?")
+  tab.set_storage_full(true)
+  uncover(tab, "Winifred", "Bryony")
+  tab.click("Register Bryony & Winifred")
+
+  tab.set_storage_full(false)
+  tab.click("Hester: How is home?")
+  tab.reload()
+  expect tab.texts(css(".entry")) == ["Bryony & Winifred (new)"] and tab.count(css(".asked")) == 3
+}
+
 test "a save that can't be read gives a clean first day" {
   damaged = each(
     `{"number":4,"moves":[{"ask":["kez`,

@@ -7,8 +7,7 @@ pub view Calendar(on.close) {
   var chosen: DayNumber? = office.number
 
   fn start() {
-    office.start_day(@chosen else return)
-    on.close()
+    if office.start_day(@chosen else return) { on.close() }
   }
 
   <dialog.Dialog aria-label="Choose a day" on.close={on.close()}>

@@ -18,8 +18,8 @@ pub view ChallengeDialog(applicant: Applicant, habit: Habit, on.close) {
     // Another tab may have uncovered this bond, or started the day over, since the dialog opened.
     if not office.sitting.can_challenge(applicant.who, habit.topic) { return on.close() }
 
-    office.play(:challenge(Challenge { who: applicant.who, topic: habit.topic, suspect }))
-    @named = suspect
+    challenge = Challenge { who: applicant.who, topic: habit.topic, suspect }
+    if office.play(:challenge(challenge)) { @named = suspect } else { on.close() }
   }
 
   <dialog.Dialog class="challenge" aria-label="Challenge" on.close={on.close()}>

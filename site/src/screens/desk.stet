@@ -26,7 +26,7 @@ view Half(applicant: Applicant) {
   var is_watching = false
 
   fn ask(question: Question) {
-    office.play(:ask(@who, question))
+    if not office.play(:ask(@who, question)) { return }
     @is_watching = question == :habit(:manner)
     @words = match question {
       :habit(topic) => habits.account(applicant, topic)
