@@ -1,6 +1,6 @@
 import test_tabs { css, open_blank_tab }
 import ./rules/cast { Pair }
-import ./screens/clerk { open_office, open_saved, tallies, uncover }
+import ./screens/clerk { choose_day, open_office, open_saved, tallies, uncover }
 
 with test_tabs
 
@@ -34,6 +34,25 @@ test "starting the day over calls the first pair again" {
   tab.click("Day 1")
   tab.click("Start that day")
   expect tab.texts(css(".counter")) == ["Hester Quill, bookseller", "Winifred the goose"]
+}
+
+test "starting the day over leaves no secret in anyone's mouth" {
+  tab = open_office()
+  uncover(tab, "Winifred", "Bryony")
+  tab.click("Winifred: Why swap?")
+  expect tab.has_text(css(".half-animal .bubble"), "with Bryony I do")
+
+  choose_day(tab, 1)
+  expect tab.has_text(css(".half-animal .bubble"), "I wish to speak to your superior")
+}
+
+test "a question about closing the office goes away when another tab starts the day over" {
+  (first, second) = (open_office(), open_office())
+  first.click("Hester: Any fears?")
+  first.click("Close the office")
+  expect first.is_visible("Leave them alone")
+  choose_day(second, 1)
+  expect not first.is_visible("Leave them alone")
 }
 
 test "after the last day comes the first" {

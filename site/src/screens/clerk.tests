@@ -15,6 +15,12 @@ pub fn open_saved(saved: Str) -> BrowserTab {
   tab
 }
 
+pub fn choose_day(tab: BrowserTab, number: Int) {
+  tab.click(css(".masthead button", showing: "Day"))
+  tab.type(css("dialog input"), "{number}")
+  tab.click("Start that day")
+}
+
 pub fn call(tab: BrowserTab, pair: Str) { tab.click(css(".ticket-names", text: pair)) }
 
 // Asks about a craving, and says whose it is. That leaves the dialog open.
