@@ -1,6 +1,6 @@
-import test_tabs { css, open_blank_tab }
+import test_tabs { css, open_blank_tab, open_tab }
 import ./rules/cast { Pair }
-import ./screens/clerk { choose_day, open_office, open_saved, tallies, uncover }
+import ./screens/clerk { challenge_craving, choose_day, open_office, open_saved, tallies, uncover }
 
 with test_tabs
 
@@ -53,6 +53,28 @@ test "a question about closing the office goes away when another tab starts the 
   expect first.is_visible("Leave them alone")
   choose_day(second, 1)
   expect not first.is_visible("Leave them alone")
+}
+
+type Doing = listening | calling | challenging | hearing_a_confession | closing
+
+test "whatever was going on, a day that's started looks as it does in a new tab" {
+  (tab, other) = (open_office(), open_office())
+  tab.click("Winifred: Any cravings?")
+  match each(Doing.all) {
+    :listening => tab.click("Hester: Watch closely")
+    :calling => clerk.call(tab, "Isolde & Mudge")
+    :challenging => tab.click("Challenge Winifred’s appetite")
+    :hearing_a_confession => challenge_craving(tab, "Winifred", "Bryony")
+    :closing => tab.click("Close the office")
+  }
+
+  // Isolde is in both of these days' queues, and isn't first in either.
+  is_free = tab.count(css("dialog")) == 0
+  choose_day(if is_free and each(true, false) { tab } else { other }, each(1, 4))
+
+  fresh = open_tab("/")
+  if fresh.is_visible("Open the office") { fresh.click("Open the office") }
+  expect tab.screen() == fresh.screen()
 }
 
 test "after the last day comes the first" {
