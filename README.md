@@ -59,8 +59,8 @@ No test judges the drawings, whether a portrait is of the right character, or wh
 - An earlier partner is one of the cast who isn't in today's queue. Their fading habits are the red herrings.
 - The letters follow the register, and not the secret bond. Some are happier alone, so the best register may leave a pair out.
 - "Turn back the year" reopens the same day, to try other decisions. The seals are then worked out afresh.
-- Only the day's number and the moves are saved. So a change to the dealing, or to the cast, would change the queue under anyone's saved game, and a test refuses it.
-- Tabs share one game. A press in a tab that has missed a save only brings it up to date. "Close the office?" goes away if another tab changes the day, and is asked again if that tab has left someone else out.
+- Of the game, only the day's number and the moves are saved. So a change to the dealing, or to the cast, would change the queue under anyone's saved game, and a test refuses it.
+- Tabs share one game. A press in a tab that has missed a save only brings it up to date. "Close the office?" goes away if another tab starts a day, and is asked again if that tab has left someone else out.
 
 ## The code
 

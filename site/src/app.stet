@@ -17,7 +17,7 @@ view Page() {
       <Welcome/>
     } else {
       <Masthead/>
-      if office.sitting.is_closed { <Post/> } else { <Hall key={office.number}/> }
+      if office.sitting.is_closed { <Post/> } else { <Hall key={office.game_id}/> }
     }
     <dialog.ConfirmDialog/>
   </div>

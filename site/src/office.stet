@@ -1,12 +1,13 @@
-// The page's state. Only the day's number and the clerk's moves are saved, and the rest follows by
-// playing them again. So no saved text, however it came about, can break a rule.
+// The page's state. Of the game, only the day's number and the clerk's moves are saved, and the
+// rest follows by playing them again. So no saved text, however it came about, can break a rule.
 import json { Json }
 import storage
 import ./rules/cast { Character }
 import ./rules/deal { DayNumber }
 import ./rules/sitting as sittings { Move }
 
-internal data Saved { number: DayNumber = 1, moves: List<Move> = [] }
+// `starts` counts the days that have been started, so that every tab can tell when one starts over.
+internal data Saved { number: DayNumber = 1, moves: List<Move> = [], starts: u32 = 0 }
 Saved is Json
 
 live store = storage.slot("registry", Saved {})
@@ -18,11 +19,20 @@ pub live day = deal.deal(@number)
 pub live queue = @day.queue()
 pub live sitting = sittings.replay(@day, @store.value.moves)
 
+// This changes whenever a day is started, even the same one. What was on the desk goes with it.
+pub live game_id = "{@number}/{@store.value.starts}"
+
 // The Registrar's note is for someone who hasn't made a move yet.
 pub live is_new_here = not @has_entered and @store.value == Saved {}
 
 // The pair at the desk, which is the first in the queue until the clerk calls another.
 pub live at_desk = @queue.first_where(pair => @called is some(who) and pair.has(who)) else @queue[0]
+
+task call_the_first_pair {
+  restart on @game_id
+
+  @called = none
+}
 
 pub fn enter() { @has_entered = true }
 
@@ -43,9 +53,8 @@ pub fn play(move: Move) -> ignorable Bool {
 }
 
 pub fn start_day(chosen: DayNumber) -> ignorable Bool {
-  @called = none
   enter()
-  save(Saved { number: chosen })
+  save(Saved { number: chosen, starts: @store.value.starts +% 1 })
 }
 
 pub fn call(who: Character) { @called = who }

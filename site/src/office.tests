@@ -72,9 +72,7 @@ test "whatever was going on, a day that's started looks as it does in a new tab"
   is_free = tab.count(css("dialog")) == 0
   choose_day(if is_free and each(true, false) { tab } else { other }, each(1, 4))
 
-  fresh = open_tab("/")
-  if fresh.is_visible("Open the office") { fresh.click("Open the office") }
-  expect tab.screen() == fresh.screen()
+  expect tab.screen() == open_tab("/").screen()
 }
 
 test "after the last day comes the first" {

@@ -15,7 +15,7 @@ pub view ChallengeDialog(applicant: Applicant, habit: Habit, on.close) {
   var named: Character? = none
 
   fn accuse(suspect: Character) {
-    // Another tab may have uncovered this bond, or started the day over, since the dialog opened.
+    // Another tab may have uncovered this bond since the dialog opened.
     if not office.sitting.can_challenge(applicant.who, habit.topic) { return on.close() }
 
     challenge = Challenge { who: applicant.who, topic: habit.topic, suspect }
