@@ -28,6 +28,14 @@ test "a day can be chosen, and starts clean" {
   expect tallies(tab) == ["0 of 6", "0"] and tab.count(css(".asked")) == 0
 }
 
+test "opening the calendar and pressing Enter doesn't wipe the day" {
+  tab = open_office()
+  uncover(tab, "Winifred", "Bryony")
+  tab.click("Day 1")
+  tab.press("enter")
+  expect tallies(tab) == ["1 of 4", "0"]
+}
+
 test "starting the day over calls the first pair again" {
   tab = open_office()
   tab.click("Next, please!")
