@@ -1,7 +1,7 @@
 // Presses every control on every screen, to check what must hold whichever one it is. Controls are
 // found with the Tab key, so one that's added later is pressed too.
 import json
-import test_tabs { BrowserTab, css }
+import test_tabs { BrowserTab, css, wait }
 import ./office { Saved }
 import ./rules/cast { Pair }
 import ./rules/deal
@@ -69,5 +69,21 @@ test "no press in a tab that has missed a save changes the game that it hasn't s
     tab.store(:local, "registry", unseen, is_heard: false)
     tab.press("enter")
     expect tab.stored(:local, "registry") == unseen
+  })
+}
+
+// The other scenes are left out, since there the clerk has chosen a day or finished this one.
+test "two presses of Enter, on any control, lose nothing of a day that's under way" {
+  set_time_limit(120s)
+  scene = each(Scene.desk, Scene.closing, Scene.challenging)
+
+  at_each_control(scene, tab => {
+    for _ in 0..2 {
+      tab.press("enter")
+      wait(1s)
+    }
+
+    saved = json.decode<Saved>(tab.stored(:local, "registry") else panic("the save has gone"))
+    expect saved.number == 1 and saved.moves.starts_with(morning)
   })
 }
