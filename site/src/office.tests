@@ -39,8 +39,7 @@ test "opening the calendar and pressing Enter doesn't wipe the day" {
 test "starting the day over calls the first pair again" {
   tab = open_office()
   tab.click("Next, please!")
-  tab.click("Day 1")
-  tab.click("Start that day")
+  choose_day(tab, 1)
   expect tab.texts(css(".counter")) == ["Hester Quill, bookseller", "Winifred the goose"]
 }
 

@@ -4,7 +4,8 @@ import ../office
 import ../rules/deal { DayNumber, last_day }
 
 pub view Calendar(on.close) {
-  var chosen: DayNumber? = office.number
+  // This begins blank, so that a stray Enter can't wipe the day.
+  var chosen: DayNumber? = none
 
   fn start() {
     if office.start_day(@chosen else return) { on.close() }
@@ -17,7 +18,8 @@ pub view Calendar(on.close) {
         "Day, from 1 to {last_day}"
         <input inputmode="numeric" autofocus value={edit @chosen}/>
         <small>
-          "A day has the same queue for everyone. Starting one clears your notes and the register."
+          "A day has the same queue for everyone. Starting one clears your notes and the register. "
+          "To start today over, choose {office.number}."
         </small>
       </label>
       <footer>
