@@ -1,5 +1,5 @@
 import test_tabs { css, open_tab, wait }
-import ./screens/clerk { open_office }
+import ./screens/clerk { open_office, open_saved }
 
 with test_tabs
 
@@ -86,6 +86,13 @@ test "every screen fits a phone, and begins at its top" {
       expect 0.0 <= tab.bounding_box(css(".floor, .report")).y < 350.0
     }
   }
+}
+
+test "a day with three digits fits a phone" {
+  set_time_limit(120s)
+  tab = open_saved(`{"number":365,"moves":[]}`)
+  tab.resize(360, 700)
+  expect not tab.overflows_horizontally(css("html"))
 }
 
 test "a run of stray clicks doesn't break the page" {
