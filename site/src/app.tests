@@ -1,5 +1,9 @@
-import test_tabs { css, open_tab, wait }
-import ./screens/clerk { open_office, open_saved }
+import json
+import test_tabs { BrowserTab, css, open_tab, wait }
+import ./rules/deal
+import ./rules/sitting { Move }
+import ./rules/traits { Topic }
+import ./screens/clerk { call, open_office, open_saved }
 
 with test_tabs
 
@@ -93,6 +97,37 @@ test "a day with three digits fits a phone" {
   tab = open_saved(`{"number":365,"moves":[]}`)
   tab.resize(360, 700)
   expect not tab.overflows_horizontally(css("html"))
+}
+
+// The desk and the dialogs cut off what's too wide for them, without making the page any wider.
+fn is_too_wide(tab: BrowserTab) -> Bool {
+  tab.overflows_horizontally(css("html, .masthead, .half, .question, .report, .letter, dialog"))
+}
+
+test "nothing is too wide for its place, on any screen at any common width" {
+  set_time_limit(120s)
+  (number, width) = (each(1, 365), each(320, 360, 768, 1024))
+  questions = deal.deal(number).applicants
+    .keys()
+    .flat_map(who => Topic.all.map(topic => Move.ask(who, :habit(topic))) + [:ask(who, :home)])
+  tab = open_saved(json.encode(office.Saved { number, moves: questions }))
+  tab.resize(width, 700)
+
+  for pair in tab.texts(css(".ticket-names")) {
+    call(tab, pair)
+    expect not is_too_wide(tab)
+  }
+
+  for button in ["Casebook", "Handbook", "Day {number}", "Close the office"] {
+    tab.click(button)
+    expect not is_too_wide(tab)
+    tab.press("escape")
+  }
+
+  tab.click("Close the office")
+  tab.click("Leave them alone")
+  tab.click("What did I miss?")
+  expect not is_too_wide(tab)
 }
 
 test "a run of stray clicks doesn't break the page" {
