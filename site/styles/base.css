@@ -19,12 +19,18 @@ h1, h2, h3 { letter-spacing: 0; }
   padding-block: 0.6rem;
 }
 
-.masthead nav { display: flex; gap: 0.4rem; }
+.masthead nav { display: flex; flex-wrap: wrap; gap: 0.4rem; }
 .masthead h1 { margin-inline-end: auto; color: var(--brass); font-size: 1.45rem; }
 
 /* These buttons stand on the dark wall, and not on paper. */
 :is(.masthead, .onward, .next) button:not(.primary) { background: var(--wall); color: var(--moonlight); }
 :is(.masthead, .onward, .next) button:not(.primary):hover { background: #4d3c68; }
+
+/* A phone has no room for margins, or for icons on these three buttons. */
+@media (max-width: 26rem) {
+  .office { padding-inline: 0.4rem; }
+  .masthead nav svg { display: none; }
+}
 
 .paper {
   padding: 0.7rem 0.9rem;

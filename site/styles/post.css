@@ -2,7 +2,7 @@
 .report h2 { font-size: clamp(1.5rem, 4vw, 2.2rem); font-style: italic; font-weight: 400; text-align: center; outline: none; }
 
 .seals { display: flex; flex-wrap: wrap; justify-content: center; gap: 0.8rem 2.5rem; padding: 0; list-style: none; }
-.seals li { display: flex; align-items: center; gap: 0.8rem; width: 19.5rem; margin: 0; }
+.seals li { display: flex; align-items: center; gap: 0.8rem; width: min(19.5rem, 100vw - 2rem); margin: 0; }
 .seals h3 { font-size: 1.1rem; }
 .seals small { color: #b9aac4; font-style: italic; font-weight: 400; }
 .seals .earned h3, .seals .earned small { color: var(--brass); }
