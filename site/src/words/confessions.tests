@@ -12,6 +12,10 @@ test "a reason names the right partner, in the speaker's own temper" {
   expect reason_of(:agatha, :fox, :cat) == "I’ve no good reason. Vinegar looked so thin, dear."
 }
 
+test "Russet, who had no room to roam with Griselda, doesn't say that all was well" {
+  expect not reason_of(:fox, :griselda, :isolde).contains("nothing wrong with Griselda")
+}
+
 test "a denial says whether the suspect has the habit at all" {
   expect denial(each(Character.adder, Character.cat), :herons).contains("? We’ve never met.")
   expect denial(:adder, :herons).contains("more than one in this queue dreads herons")
