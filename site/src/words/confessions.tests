@@ -57,6 +57,39 @@ test "every reason for a swap tells of its motive, and names the old partner bef
   }
 }
 
+// What a reason may say of a home, each with whether it's so.
+fn statements(who: Character, left: Character, chose: Character) -> List<(Text, Bool)> {
+  (was, now) = (fortune.harmony(who.temper, left.temper), fortune.harmony(who.temper, chose.temper))
+  (had_need_met, has_need_met) = (left.gifts.has(who.need), chose.gifts.has(who.need))
+
+  [
+    ("didn’t have that with {name(left)}", not had_need_met),
+    ("with {name(chose)} I do", has_need_met),
+    (telltale(:quarrel, who.temper), was == :grates),
+    ("I can breathe", now != :grates),
+    ("nothing wrong with", had_need_met and was != :grates),
+    ("rubbed along", was == :rubs_along),
+    (telltale(:kindred, who.temper), now == :suits),
+    ("no good reason", fortune.hearts(who, chose) <= fortune.hearts(who, left)),
+  ]
+}
+
+test "all that a reason says of the old home and the new is so" {
+  for who in Character.all {
+    partners = Character.all.filter(other => other.kind != who.kind)
+    for left in partners {
+      for chose in partners.filter(other => other != left) {
+        words = reason_of(who, left, chose)
+        made = statements(who, left, chose).filter(((said, _)) => words.contains(said))
+        expect made.filter(((_, is_so)) => not is_so) == []
+
+        // A line that's reworded can't slip past, since each home has to be spoken of.
+        expect made.size == if words.contains("no good reason") { 1 } else { 2 }
+      }
+    }
+  }
+}
+
 test "an admission names the secret partner, in the speaker's own temper" {
   expect admission(:cordelia, :owl).contains("all RIGHT. Yes. It’s Parson,")
   expect admission(:agatha, :owl).starts_with("Oh dear. I did tell Parson")
