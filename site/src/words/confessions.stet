@@ -39,7 +39,7 @@ pub fn reason(applicant: Applicant) -> Text {
   match fortune.motive(who, applicant.on_paper, applicant.bonded) {
     :need => "I need {who.need.label}. It’s nobody’s fault, but I didn’t have that with {former}, and with {present} I do."
     :quarrel => "{quarrel(who.temper, former)} With {present} I can breathe."
-    :kindred => "There was nothing wrong with {former}. {kinship(who.temper, present)}"
+    :kindred => "{former} and I rubbed along. {kinship(who.temper, present)}"
     :whim => "I’ve no good reason. {whim(who, present)}"
   }
 }

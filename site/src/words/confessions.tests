@@ -8,7 +8,7 @@ test "a reason names the right partner, in the speaker's own temper" {
   expect reason_of(:agatha, :toad, :raven).starts_with("Mudge and I are both so polite")
   expect reason_of(:agatha, :toad, :raven).ends_with("With Omen I can breathe.")
   expect reason_of(:agatha, :cat, :fox)
-    .contains("wrong with Vinegar. But Russet shouts at people for me")
+    .contains("Vinegar and I rubbed along. But Russet shouts at people for me")
   expect reason_of(:agatha, :fox, :cat) == "I’ve no good reason. Vinegar looked so thin, dear."
 }
 
