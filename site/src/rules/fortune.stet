@@ -72,7 +72,7 @@ pub fn hearts(who: Character, partner: Character?) -> Hearts {
       and (if is_need_met(who, other) { result >= 2 } else { result <= 2 })
   }
 
-  // Turning someone away is never the best that could happen to them.
+  // Nobody who's alone has all four hearts, though they may have more than a partner would bring.
   claim if partner is none { result < 4 }
 
   match partner {
@@ -129,6 +129,13 @@ pub fn motive(who: Character, former: Character, present: Character) -> Motive {
 
   // Whoever is better off for the swap can say why.
   claim if hearts(who, present) > hearts(who, former) { result != :whim }
+
+  // It's a whim just when the swap gained them nothing, in need or in temper.
+  spec gains_need = is_need_met(who, present) and not is_need_met(who, former)
+  spec gains_peace = harmony_hearts(harmony(who.temper, present.temper))
+    > harmony_hearts(harmony(who.temper, former.temper))
+
+  claim (result == :whim) == not (gains_need or gains_peace)
 
   was = harmony(who.temper, former.temper)
   now = harmony(who.temper, present.temper)

@@ -116,6 +116,11 @@ pub fn has_earned(sitting: Sitting, seal: Seal) -> Bool {
     every challenge: Challenge { not sitting.complaints.has(challenge) }
   }
 
+  // Nor is the Light Touch withheld from a clerk who found something and drew no complaint.
+  claim if seal == :light_touch and sitting.complaints.size == 0 {
+    result == any pair: Pair { sitting.uncovered.has(pair) }
+  }
+
   proof counting_finds_any_missed(sitting.uncovered.keys(), sitting.day.secrets())
   match seal {
     :sharp_eye => sitting.uncovered.size == sitting.day.secrets().size
