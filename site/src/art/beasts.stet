@@ -18,7 +18,7 @@ pub view Cat(mood: Mood) {
     d="M 140 236 C 190 236 186 196 174 178 C 166 166 154 174 161 185 C 172 204 168 220 140 222 Z"
   />
   <Haunches coat="#554e66" chest="#f2ece2"/>
-  <g class="head">
+  <g class="head" data-drawing="cat">
     <Mirrored>
       <path fill="#554e66" d="M 58 122 Q 52 94 58 74 Q 80 82 92 100 Z"/>
       <path class="patch" fill="#e3a3ac" d="M 63 108 L 63 85 L 80 99 Z"/>
@@ -42,7 +42,7 @@ pub view Fox(mood: Mood) {
     d="M 178 148 Q 162 158 154 176 l 11 -3 l 5 11 l 7 -9 l 11 6 Q 187 164 178 148 Z"
   />
   <Haunches coat="#d9722f" chest="#faf0e0"/>
-  <g class="head">
+  <g class="head" data-drawing="fox">
     <Mirrored>
       <path fill="#d9722f" d="M 58 120 Q 46 88 54 60 Q 82 74 92 100 Z"/>
       <path class="patch" fill="#53333a" d="M 63 106 Q 57 88 60 73 Q 74 84 80 99 Z"/>
@@ -64,7 +64,7 @@ pub view Fox(mood: Mood) {
 pub view Hare(mood: Mood) {
   <circle fill="#faf0e0" cx="152" cy="222" r="13"/>
   <Haunches coat="#b98d5c" chest="#f1dfc0"/>
-  <g class="head">
+  <g class="head" data-drawing="hare">
     <Mirrored>
       <path fill="#b98d5c" d="M 78 110 C 54 80 52 40 64 18 C 88 36 98 74 96 104 Z"/>
       <path class="patch" fill="#e8b4a8" d="M 83 98 C 68 76 64 54 67 36 C 80 52 88 76 88 98 Z"/>
@@ -85,7 +85,7 @@ pub view Rat(mood: Mood) {
   <path fill="#e8a9ae" d="M 140 236 C 200 236 160 190 186 160 C 148 184 184 228 140 227 Z"/>
   <Haunches coat="#9b96a3" chest="#e6e0e2"/>
   <path fill="#c8473f" d="M 70 168 Q 100 182 130 168 L 126 182 L 100 202 L 74 182 Z"/>
-  <g class="head">
+  <g class="head" data-drawing="rat">
     <Mirrored>
       <circle fill="#9b96a3" cx="60" cy="104" r="24"/>
       <circle class="patch" fill="#e8a9ae" cx="60" cy="105" r="15"/>
@@ -105,7 +105,7 @@ pub view Rat(mood: Mood) {
 pub view Goat(mood: Mood) {
   <Haunches coat="#e7ddcb" chest="#cdbda2"/>
   <path fill="#e9c46a" d="M 90 214 Q 90 196 100 196 T 110 214 Z"/>
-  <g class="head">
+  <g class="head" data-drawing="goat">
     <Mirrored>
       <path fill="#94795a" d="M 92 96 C 90 58 58 40 38 66 C 58 58 72 74 74 102 Z"/>
       <path class="line fine" d="M 72 84 l 14 -8 M 64 71 l 9 -10"/>
@@ -133,7 +133,7 @@ pub view Bat(mood: Mood) {
   </Mirrored>
   <ellipse fill="#8d6f68" cx="100" cy="198" rx="29" ry="34"/>
   <ellipse class="patch" fill="#cdae94" cx="100" cy="202" rx="16" ry="21"/>
-  <g class="head">
+  <g class="head" data-drawing="bat">
     <Mirrored>
       <path fill="#8d6f68" d="M 66 132 Q 40 104 48 66 Q 84 78 94 112 Z"/>
       <path class="patch" fill="#e3a9a4" d="M 68 118 Q 54 100 56 79 Q 76 90 83 110 Z"/>
@@ -162,7 +162,7 @@ pub view Hedgehog(mood: Mood) {
     <ellipse fill="#c79f7a" cx="76" cy="233" rx="13" ry="6"/>
     <path class="line" d="M 70 198 q 14 2 14 10 q -8 4 -16 0"/>
   </Mirrored>
-  <g class="head">
+  <g class="head" data-drawing="hedgehog">
     <Mirrored><circle fill="#c79f7a" cx="69" cy="131" r="9"/></Mirrored>
     <path
       fill="#e9cfa6"

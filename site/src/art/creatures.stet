@@ -15,7 +15,7 @@ pub view Owl(mood: Mood) {
     <path fill="#6f5039" d="M 56 150 C 34 176 42 208 58 224 C 74 200 74 170 56 150 Z"/>
     <path class="line fine" d="M 84 184 l 5 6 l 5 -6 M 100 204 l -5 -6 M 84 208 l 5 6 l 5 -6"/>
   </Mirrored>
-  <g class="head">
+  <g class="head" data-drawing="owl">
     <path
       fill="#96704c"
       d="M 50 78 L 78 92 Q 100 86 122 92 L 150 78 L 148 108 C 166 184 34 184 52 108 Z"
@@ -37,7 +37,7 @@ pub view Raven(mood: Mood) {
     <path fill="#353a5a" d="M 66 160 C 44 180 50 208 62 224 C 78 204 80 178 66 160 Z"/>
   </Mirrored>
   <path class="line gold" d="M 80 172 Q 100 204 120 172 M 100 189 v 18 h 6 m -6 -6 h 5"/>
-  <g class="head">
+  <g class="head" data-drawing="raven">
     <path
       fill="#474d73"
       d="M 92 94 l -6 -15 l 14 9 l 8 -14 l 3 20 C 146 102 142 146 128 166 l -8 -2 l -6 12 l -8 -5 l -6 11 l -6 -11 l -8 5 l -6 -12 l -8 2 C 58 146 54 102 92 94 Z"
@@ -59,7 +59,7 @@ pub view Goose(mood: Mood) {
   />
   <path fill="#ddd6cc" d="M 102 194 Q 128 184 156 192 C 146 218 112 222 102 194 Z"/>
   <Mirrored><path fill="#6f9fd0" d="M 100 160 L 82 151 V 170 Z"/></Mirrored>
-  <g class="head">
+  <g class="head" data-drawing="goose">
     <circle fill="#6f9fd0" cx="100" cy="110" r="41"/>
     <circle class="line fine" cx="100" cy="110" r="35" stroke-dasharray="2 6"/>
     <ellipse fill="#f6f2ea" cx="100" cy="119" rx="28" ry="31"/>
@@ -82,7 +82,7 @@ pub view Toad(mood: Mood) {
       d="M 54 198 L 60 226 L 48 238 l 13 -3 l 5 4 l 5 -4 l 12 3 L 74 226 L 74 202"
     />
   </Mirrored>
-  <g class="head">
+  <g class="head" data-drawing="toad">
     <path
       fill="#8fa34e"
       d="M 52 132 C 44 96 86 92 90 118 H 110 C 114 92 156 96 148 132 C 186 198 14 198 52 132 Z"
@@ -108,7 +108,7 @@ pub view Adder(mood: Mood) {
     d="M 50 226 l 10 -7 l 10 9 l 10 -9 l 10 9 l 10 -9 l 10 9 l 10 -9 l 10 9 l 10 -9 l 10 7 M 62 200 l 8 -6 l 9 9 M 122 202 l 8 -8 l 8 6"
   />
   <path fill="#7fa08a" d="M 86 200 C 106 176 76 166 84 136 H 116 C 108 160 136 176 114 202"/>
-  <g class="head">
+  <g class="head" data-drawing="adder">
     <path class="line tongue" d="M 100 150 v 16 l -5 6 m 5 -6 l 5 6"/>
     <path
       fill="#7fa08a"

@@ -28,6 +28,7 @@ pub view Cameo(who: Character) {
   </svg>
 }
 
+// Each drawing says whom it's of in `data-drawing`, so that a test can catch one that's misplaced.
 view Figure(who: Character, mood: Mood) {
   <g class="figure">
     match who {

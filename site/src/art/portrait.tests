@@ -1,3 +1,8 @@
+import test_tabs { css }
+import ../rules/deal
+import ../screens/clerk { open_saved }
+import ../words/names { name }
+
 const manners_css: Str = embed "../../styles/manners.css"
 
 // A portrait's movement is evidence too, so the wrong one would be a false clue.
@@ -21,4 +26,22 @@ test "each manner has the movement that its note describes" {
   for (manner, movement) in movements {
     expect manners_css.contains("[data-manner=\"{manner.name}\"] {movement} ")
   }
+}
+
+test "everyone is drawn as themselves, with every part that a manner moves" with test_tabs {
+  var seen = Set<Character>()
+  for number in 1..=12 {
+    tab = open_saved("\{\"number\":{number},\"moves\":[\"close\"]\}")
+    for who in deal.deal(number).applicants.keys().filter(it => not seen.has(it)) {
+      head = "[aria-label='Letter from {name(who)}'] .figure .head"
+      expect tab.attribute(css(head), "data-drawing") == who.name
+      expect [".eye", ".nose", ".brow.right"].map(part => tab.count(css("{head} {part}")))
+        == [2, 1, 1]
+      seen.add(who)
+    }
+
+    tab.close()
+  }
+
+  expect seen.size == Character.all.size
 }

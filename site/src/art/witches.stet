@@ -73,7 +73,7 @@ pub view Witch(who: Character, mood: Mood) {
   <Mirrored><path fill={@looks.trim} d="M 88 179 L 70 187 L 82 210 L 100 196 Z"/></Mirrored>
   <circle fill="#e9c46a" cx="100" cy="199" r="5.5"/>
   <path class="line" d="M 100 205 V 244 M 60 222 V 244 M 140 222 V 244"/>
-  <g class="head">
+  <g class="head" data-drawing={who.name}>
     <g fill={@looks.hair}><Hairdo hairdo={@looks.hairdo}/></g>
     <WitchFace looks={@looks} mood={mood}/>
     <WitchHat looks={@looks}/>
