@@ -89,6 +89,6 @@ fn whim(who: Character, present: Str) -> Text {
     :bat => "I heard {present}’s echo, and it was such a lovely shape."
     :cat => "{present}’s door was shut, so naturally I had to be on the other side of it."
     :goose => "I chased {present} down a lane, and by the end we were an item."
-    else => "I ate {present}’s washing, and felt that I should stay and work it off."
+    :goat => "I ate {present}’s washing, and felt that I should stay and work it off."
   }
 }

@@ -31,7 +31,7 @@ pub fn with_need_met(who: Character, partner: Str) -> Text {
     :bat => "I have a pitch-black beam of my very own."
     :cat => "The hearth is adequate. I have not left it since June."
     :goose => "There is real water here, and I am in charge of it."
-    else => "Not a fence for miles. I have nothing to be against."
+    :goat => "Not a fence for miles. I have nothing to be against."
   }
 }
 
@@ -62,7 +62,7 @@ pub fn with_need_unmet(who: Character, partner: Str) -> Text {
     :bat => "There’s nowhere dark, so I sleep in a boot, the wrong way up."
     :cat => "There is no hearth worth the name. I have made my feelings known, on the rug."
     :goose => "I have been offered a bucket."
-    else => "No room to roam. I stand on the table, and look at the hills."
+    :goat => "No room to roam. I stand on the table, and look at the hills."
   }
 }
 
