@@ -3,11 +3,11 @@
 A small detective game, in HTML and SVG. You're the clerk who registers witches and their animals, and several pairs in today's queue have traded partners on the quiet.
 
 1. **Call a pair, and question both halves.** Partners catch each other's habits, so look for one that no partner in their papers has.
-2. **Press "Whose?" and name the secret partner.** If you're right they confess, and tell you why. If you're wrong they complain.
+2. **Press "Whose?" and name the secret partner.** If the habit is a clue and the name is right, they confess, and tell you why. Otherwise they complain.
 3. **Register the old pairing or the new.** Ask about home first, since not every swap was wise. Whoever you leave out spends the year alone.
 4. **Close the office,** and read the letters that come a year later.
 
-There are 365 days, each with the same queue for everyone. The Handbook has the details, and the Casebook has all of your notes. The day that you're on is saved in the browser.
+There are 365 days, each with the same queue for everyone. The Handbook has the details, and the Casebook gathers what you've found. The day that you're on is saved in the browser.
 
     stet run --watch    # serves it at http://127.0.0.1:8080
     stet test           # a few of the tests need Chromium
@@ -15,6 +15,17 @@ There are 365 days, each with the same queue for everyone. The Handbook has the 
     stet release        # writes the site to site/dist
 
 It's written in Stet, whose pages are experimental. It has been tried only in Chromium.
+
+## Questions for the owner
+
+The spec doesn't settle these, so each is as it was built.
+
+1. **Should a sound deduction ever bring a complaint?** A habit that isn't fading must be the present partner's. But if an earlier partner has it too, it isn't a clue, and naming the right secret partner for it costs the Light Touch. That's so of 337 habits, on 234 days: on day 4, try Parson's dread of thunder and Lavinia. The Handbook warns of it, and there's always another clue. Such a habit could count as a clue instead, but that would change the saved games, and the days unless the dealer kept the old rule.
+2. **Should seals count after "Turn back the year"?** The letters give away every secret, so a clerk can close the office, read them, turn back and earn all three. The seals could be fixed at the first closing.
+3. **Should a finished day be kept?** "On to day 2" drops the register and the letters without asking, and no record of the seals is kept.
+4. **Should the same wrong challenge count twice?** They complain again, but the tally counts it once.
+5. **Should the Casebook list "nothing borrowed", and earlier bonds?** It leaves both out, so it doesn't show who has been asked everything.
+6. **Is a save worth more care?** One that can't be read gives a clean first day with no message, though its text is kept aside. A browser that's killed can lose the last minute of moves.
 
 ## The rules that it keeps
 
@@ -25,15 +36,17 @@ It's written in Stet, whose pages are experimental. It has been tried only in Ch
 | Each swap leaves clues that fit one secret partner and nobody else in the queue. An earlier partner is of the other kind, and isn't in the queue. | Checked on every deal, by a check that's proved. That all 365 days can be dealt is tested, and so is that each day's evidence has just one explanation. | day.stet |
 | The queue lists every pair on paper, once. | Proved. | day.stet |
 | Nobody who is faithful shows a clue, or confesses. | Proved. | applicant.stet, sitting.stet |
-| While the office is open, asking about a clue and naming the secret partner always uncovers the bond. Until it's uncovered, any other challenge of a noted habit brings a complaint. | Proved. | sitting.stet |
+| While the office is open, asking about a clue and naming the secret partner always uncovers the bond. Until it's uncovered, any other challenge of a noted habit brings a complaint, which is counted once however often it's made. | Proved. | sitting.stet |
 | No witch or animal is registered twice. | Proved. | register.stet |
 | While the office is open, a stamp is entered just when both halves are free, and the pairing is on paper or has been uncovered. Nothing else gets into the register, and striking out removes only its own line. | Proved. | sitting.stet |
 | Each move changes only its own part of the day. None loses a note, a confession or a complaint, and "Turn back the year" only reopens the office. | Proved. Starting a day isn't a move, and clears everything. | sitting.stet |
 | A saved game is its moves, each played once and in order from a clean start. | Proved. Saving them and reading them back is only tested. | sitting.stet |
 | Everyone in the queue is in exactly one of the households that write, with their registered partner or alone. | Proved. | outcome.stet |
 | Everyone has exactly the hearts that the Handbook gives for their need and temper, with a partner or alone. Nobody who's alone has all four, or more than they'd have with a partner who meets their need and doesn't grate. | Proved. Each temper is proved to suit one and grate on one, but which ones is only tested. | fortune.stet |
-| A need, a quarrel or a kindred temper is given as the reason for a swap only when it's so. | Proved of the motive that's picked. Its wording is only tested. | fortune.stet |
-| The Sharp Eye is awarded just when every secret bond was uncovered, and the Light Touch never after a complaint. | Proved. The rest about the seals is only tested. | outcome.stet |
+| A need, a quarrel or a kindred temper is given as the reason for a swap only when it's so, and a whim just when the swap gained them nothing in need or temper. | Proved of the motive that's picked. Its wording is only tested. | fortune.stet |
+| The Sharp Eye is awarded just when every secret bond was uncovered, and the Light Touch just when one was and nobody complained. | Proved. The Kind Heart, and the totals of hearts behind it, are only tested. | outcome.stet |
+
+The compiler also checks that every save goes through one function, in office.stet. What that function does is only tested.
 
 The proofs stop at the rules. No claim says what the words mean, what the page draws, or which move a button makes.
 
@@ -44,13 +57,15 @@ These are tried in every case:
 - **Every day has something to decide,** and its best possible score is the best of all its registers.
 - **An answer tells of the right habit or temper,** and says "fading" just when the habit is.
 - **A letter tells of the right need, tempers and hearts,** for all 144 pairs and all 24 who could be alone.
-- **A reason for a swap tells of the right motive and partners.**
+- **A reason for a swap tells of the right motive and partners,** and all that it says of either home is so.
 
 The last three know a line by a few telltale words, so they catch one that's in the wrong place. If you rewrite a line, choose its words again, since no test can tell what it means.
 
-These are tried on examples: the letters' openings, admissions and complaints, saving, several tabs at once, and all that the page shows. Six days are solved through the page, from only what's on the screen.
+These are tried on every control that the Tab key reaches, in a few scenes of the first day: a tab that has missed a save changes nothing, and two presses of Enter lose nothing of a day that's under way.
 
-No test judges the drawings, whether a portrait is of the right character, or whether a greeting or a whim suits its speaker. A test checks which animation each manner names, but not how it looks.
+These are tried on examples: the letters' openings, admissions and complaints, saving, several tabs at once, starting a day over, four widths of screen, and all that the page shows. Six days are solved through the page, from only what's on the screen.
+
+Tests check that each of the cast gets their own drawing, and which animation each manner names. None judges how they look, or whether a greeting or a whim suits its speaker.
 
 ## What I decided
 
@@ -60,6 +75,7 @@ No test judges the drawings, whether a portrait is of the right character, or wh
 - The letters follow the register, and not the secret bond. Some are happier alone, so the best register may leave a pair out.
 - "Turn back the year" reopens the same day, to try other decisions. The seals are then worked out afresh.
 - Of the game, only the day's number and the moves are saved. So a change to the dealing, or to the cast, would change the queue under anyone's saved game, and a test refuses it.
+- The calendar opens blank, so that no day is wiped until a number has been typed.
 - Tabs share one game. A press in a tab that has missed a save only brings it up to date. "Close the office?" goes away if another tab starts a day, and is asked again if that tab has left someone else out.
 
 ## The code
