@@ -156,6 +156,21 @@ test "a published save still opens on the same queue, notes and register" {
   expect tallies(tab) == ["1 of 5", "1"] and tab.texts(css(".entry")) == ["Keziah & Russet (new)"]
 }
 
+// The release that saved this text answered all three challenges with a complaint.
+test "a published save's challenges are judged by today's rule" {
+  moves = [
+    `{"ask":["owl",{"habit":"fear"}]}`,
+    `{"challenge":{"who":"owl","topic":"fear","suspect":"lavinia"}}`,
+    `{"ask":["griselda",{"habit":"manner"}]}`,
+    `{"challenge":{"who":"griselda","topic":"manner","suspect":"toad"}}`,
+    `{"ask":["goose",{"habit":"manner"}]}`,
+    `{"challenge":{"who":"goose","topic":"manner","suspect":"dorcas"}}`,
+  ]
+
+  tab = open_saved(`{"number":4,"moves":[` + moves.join(",") + `],"starts":1}`)
+  expect tallies(tab) == ["3 of 5", "0"] and tab.texts(css(".asked .note")) == ["taps a foot"]
+}
+
 test "a question about closing the office goes away when another tab changes the day" {
   (first, second) = (open_office(), open_office())
   first.click("Close the office")

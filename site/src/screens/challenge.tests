@@ -1,5 +1,5 @@
 import test_tabs { css }
-import ./clerk { call, challenge_craving, open_office, tallies }
+import ./clerk { accuse, call, challenge_craving, open_office, open_saved, tallies }
 
 with test_tabs
 
@@ -47,6 +47,29 @@ test "a habit of the partner on paper brings a complaint, even from someone who 
     "Tansy craves dandelions, and is standing right beside me",
   )
   expect tallies(tab) == ["0 of 4", "1"]
+}
+
+test "the right name for a habit that isn't fading brings a confession, whoever else has it" {
+  tab = open_saved(`{"number":4,"moves":[]}`)
+
+  // Fenella and Vinegar, who are earlier bonds, have the first two, and Keziah has the third.
+  expect accuse(tab, "Parson", :fear, "Lavinia")[0] == "A secret bond: Lavinia & Parson"
+  expect accuse(tab, "Griselda", :manner, "Mudge")[0] == "A secret bond: Griselda & Mudge"
+  expect accuse(tab, "Winifred", :manner, "Dorcas")[0] == "A secret bond: Dorcas & Winifred"
+  expect tallies(tab) == ["3 of 5", "0"]
+}
+
+test "a complaint cites the partner on paper, or else the earlier bond if the habit is fading" {
+  tab = open_saved(`{"number":4,"moves":[]}`)
+  expect accuse(tab, "Parson", :fear, "Hester") == [
+    "Parson lodges a complaint",
+    "Parson: Hester? We’ve never met. And where does it say that Hester dreads thunder?",
+  ]
+
+  expect accuse(tab, "Winifred", :manner, "Hester")[1]
+    .contains("Keziah taps a foot, and is standing")
+  expect accuse(tab, "Lavinia", :fear, "Parson")[1].contains("I had that from Nettle, years ago")
+  expect tallies(tab) == ["0 of 5", "3"]
 }
 
 test "the wrong suspect brings a complaint, and the clerk can try again" {

@@ -1,5 +1,6 @@
 // Steps that the page tests share.
 import test_tabs { BrowserTab, css, open_blank_tab, open_tab }
+import ../rules/traits { Topic }
 
 pub fn open_office() -> BrowserTab {
   tab = open_tab("/")
@@ -23,12 +24,31 @@ pub fn choose_day(tab: BrowserTab, number: Int) {
 
 pub fn call(tab: BrowserTab, pair: Str) { tab.click(css(".ticket-names", text: pair)) }
 
-// Asks about a craving, and says whose it is. That leaves the dialog open.
-pub fn challenge_craving(tab: BrowserTab, who: Str, suspect: Str) {
-  tab.click("{who}: Any cravings?")
-  tab.click("Challenge {who}’s appetite")
+table question_about(topic: Topic) -> Str {
+  :manner   => "Watch closely"
+  :fear     => "Any fears?"
+  :appetite => "Any cravings?"
+}
+
+// Asks someone at the desk about a habit, and says whose it is. That leaves the dialog open.
+fn challenge(tab: BrowserTab, who: Str, topic: Topic, suspect: Str) {
+  tab.click("{who}: {question_about(topic)}")
+  tab.click("Challenge {who}’s {topic.name}")
   tab.click(css(".suspects b", text: suspect))
   tab.click("Make the challenge")
+}
+
+pub fn challenge_craving(tab: BrowserTab, who: Str, suspect: Str) {
+  challenge(tab, who, :appetite, suspect)
+}
+
+// Calls anyone in the queue, challenges them, and returns the heading and the words of the answer.
+pub fn accuse(tab: BrowserTab, who: Str, topic: Topic, suspect: Str) -> ignorable List<Text> {
+  tab.click(css(".ticket-names", showing: who))
+  challenge(tab, who, topic, suspect)
+  answer = tab.texts(css("dialog h2, dialog .bubble"))
+  tab.click("Back to the desk")
+  answer
 }
 
 pub fn tallies(tab: BrowserTab) -> List<Text> { tab.texts(css(".tally b")) }
