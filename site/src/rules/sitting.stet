@@ -4,7 +4,7 @@ import ./applicant { Applicant }
 import ./cast { Character, Pair }
 import ./day { Day }
 import ./register { Register }
-import ./traits { Topic }
+import ./traits { Habit, Topic }
 
 pub type Question = habit(Topic) | home
 
@@ -198,6 +198,37 @@ pub proof fn a_clue_uncovers_its_swap(start: Sitting, who: Character, topic: Top
   spec moves = [Move.ask(who, :habit(topic)), Move.challenge(Challenge { who, topic, suspect })]
 
   claim start.after(moves[0]).after(moves[1]).uncovered.has(who.paired_with(suspect))
+}
+
+// However the day has gone so far, a clerk who names the secret partner, for a habit that isn't
+// fading, has the confession and no complaint.
+pub proof fn a_right_name_is_never_punished(start: Sitting, made: Challenge, habit: Habit) {
+  require not start.is_closed and start.has_asked(made.who, :habit(made.topic))
+  require start.day.applicants.get(made.who) is some(applicant)
+    and applicant.shows(made.topic) == habit
+    and not applicant.is_fading(habit)
+    and made.suspect == applicant.bonded
+    and made.suspect != applicant.on_paper
+
+  spec end = start.after(:challenge(made))
+
+  claim end.uncovered.has(made.who.paired_with(made.suspect))
+  claim start.complaints.has_all(end.complaints)
+}
+
+// Whatever the challenge, nobody says what would mislead the clerk.
+pub proof fn no_complaint_misleads(applicant: Applicant, topic: Topic, suspect: Character) {
+  require applicant.shows(topic) is not none
+
+  spec verdict = judge(applicant, topic, suspect)
+
+  // An earlier bond is never blamed for a habit that the present partner keeps up.
+  claim if verdict is :accounted_for(partner) and partner != applicant.on_paper {
+    applicant.shows(topic) != applicant.bonded.habit(topic)
+  }
+
+  // Nobody says "We've never met" of their own partner.
+  claim verdict != :wrong_suspect or suspect != applicant.bonded
 }
 
 // This is `play` as an expression, which a claim can use.
