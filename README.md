@@ -2,8 +2,8 @@
 
 A small detective game, in HTML and SVG. You're the clerk who registers witches and their animals, and several pairs in today's queue have traded partners on the quiet.
 
-1. **Call a pair, and question both halves.** Partners catch each other's habits, so look for one that no partner in their papers has.
-2. **Press "Whose?" and name the secret partner.** If the habit is a clue and the name is right, they confess, and tell you why. Otherwise they complain.
+1. **Call a pair, and question both halves.** Partners catch each other's habits, and one that isn't fading is the present partner's, whatever the papers say.
+2. **Press "Whose?" and name the secret partner.** If the name is right and the habit isn't fading, they confess, and tell you why. Otherwise they complain.
 3. **Register the old pairing or the new.** Ask about home first, since not every swap was wise. Whoever you leave out spends the year alone.
 4. **Close the office,** and read the letters that come a year later.
 
@@ -20,7 +20,6 @@ It's written in Stet, whose pages are experimental. It has been tried only in Ch
 
 The spec doesn't settle these, so each is as it was built.
 
-1. **Should a sound deduction ever bring a complaint?** A habit that isn't fading must be the present partner's. But if an earlier partner has it too, it isn't a clue, and naming the right secret partner for it costs the Light Touch. That's so of 337 habits, on 234 days: on day 4, try Parson's dread of thunder and Lavinia. The Handbook warns of it, and there's always another clue. Such a habit could count as a clue instead, but that would change the saved games, and the days unless the dealer kept the old rule.
 2. **Should seals count after "Turn back the year"?** The letters give away every secret, so a clerk can close the office, read them, turn back and earn all three. The seals could be fixed at the first closing.
 3. **Should a finished day be kept?** "On to day 2" drops the register and the letters without asking, and no record of the seals is kept.
 4. **Should the same wrong challenge count twice?** They complain again, but the tally counts it once.
@@ -32,11 +31,12 @@ The spec doesn't settle these, so each is as it was built.
 | Rule | How it's known | In site/src/rules/ |
 |-|-|-|
 | Every borrowed habit is one that a present or former partner has. | Proved. | applicant.stet |
-| A fading habit is a former partner's, who is in the papers, and it's never a clue. | Proved. | applicant.stet |
-| Each swap leaves clues that fit one secret partner and nobody else in the queue. An earlier partner is of the other kind, and isn't in the queue. | Checked on every deal, by a check that's proved. That all 365 days can be dealt is tested, and so is that each day's evidence has just one explanation. | day.stet |
+| A fading habit is a former partner's, who is in the papers. | Proved. | applicant.stet |
+| Each swap leaves clues, which are habits that no partner in the papers has, and they fit one secret partner and nobody else in the queue. An earlier partner is of the other kind, and isn't in the queue. | Checked on every deal, by a check that's proved. That all 365 days can be dealt is tested, and so is that each day's evidence has just one explanation. | day.stet |
 | The queue lists every pair on paper, once. | Proved. | day.stet |
-| Nobody who is faithful shows a clue, or confesses. | Proved. | applicant.stet, sitting.stet |
-| While the office is open, asking about a clue and naming the secret partner always uncovers the bond. Until it's uncovered, any other challenge of a noted habit brings a complaint, which is counted once however often it's made. | Proved. | sitting.stet |
+| Nobody who is faithful shows a clue, and nobody confesses to a bond that they don't have. | Proved. | applicant.stet, sitting.stet |
+| While the office is open, naming the secret partner for a noted habit that isn't fading always brings the confession and no complaint, even if a partner in the papers has that habit too. Until the bond is uncovered, any other challenge of a noted habit brings a complaint, which is counted once however often it's made. | Proved. | sitting.stet |
+| A complaint cites the partner on paper if they have the habit, and else the earlier bond only if the habit is fading. Otherwise it's a denial, and nobody denies their own partner. | Proved of the answer that's picked. Its wording is only tested. | sitting.stet |
 | No witch or animal is registered twice. | Proved. | register.stet |
 | While the office is open, a stamp is entered just when both halves are free, and the pairing is on paper or has been uncovered. Nothing else gets into the register, and striking out removes only its own line. | Proved. | sitting.stet |
 | Each move changes only its own part of the day. None loses a note, a confession or a complaint, and "Turn back the year" only reopens the office. | Proved. Starting a day isn't a move, and clears everything. | sitting.stet |
@@ -75,6 +75,7 @@ Tests check that each of the cast gets their own drawing, and which animation ea
 - The letters follow the register, and not the secret bond. Some are happier alone, so the best register may leave a pair out.
 - "Turn back the year" reopens the same day, to try other decisions. The seals are then worked out afresh.
 - Of the game, only the day's number and the moves are saved. So a change to the dealing, or to the cast, would change the queue under anyone's saved game, and a test refuses it.
+- A saved game's challenges are judged by today's rule, whenever they were made. Once one of them has uncovered a bond, later challenges of either half count for nothing.
 - The calendar opens blank, so that no day is wiped until a number has been typed.
 - Tabs share one game. A press in a tab that has missed a save only brings it up to date. "Close the office?" goes away if another tab starts a day, and is asked again if that tab has left someone else out.
 

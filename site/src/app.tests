@@ -67,6 +67,21 @@ test "the handbook gives the hearts that the rules are proved to give" {
   expect tab.has_text(css("dialog"), "Alone: one heart if their need can be had anyway")
 }
 
+test "the Registrar's note and the handbook say which challenges bring a confession" {
+  tab = open_tab("/")
+  expect tab.texts(css(".memo li"))[..2] == [
+    "Question both halves. A habit that isn’t fading is the present partner’s, whatever the papers say.",
+    "Say whose it is. Name the secret partner for such a habit, and they’ll tell you everything.",
+  ]
+
+  tab.click("Open the office")
+  tab.click("Handbook")
+  expect tab.is_visible(
+    "A habit that isn’t fading is the present partner’s. Press “Whose?” beside it and name the secret partner, and they’ll confess, even if a partner in the papers has it too. Any other challenge brings a complaint."
+  )
+  expect tab.has_text(css("dialog"), "It can be a hint, but it never brings a confession.")
+}
+
 test "the bell calls each pair in turn, and then the first again" {
   tab = open_office()
   for witch in ["Griselda", "Bryony", "Dorcas", "Isolde", "Juniper", "Hester"] {

@@ -44,19 +44,33 @@ pub fn Sitting.new(take day: Day) -> Sitting {
 }
 
 pub fn judge(applicant: Applicant, topic: Topic, suspect: Character) -> Verdict {
-  claim (result == :confession)
-    == (applicant.clue(topic) is not none and suspect == applicant.bonded)
+  spec shown = applicant.shows(topic)
+  spec is_kept_up = shown == applicant.bonded.habit(topic)
 
-  // A complaint points to the papers just when they account for the habit, and to the right line.
-  claim if applicant.shows(topic) is some(habit) and applicant.alibi(habit) is some(partner) {
-    result == :accounted_for(partner)
-  } else {
-    result is not :accounted_for(_)
+  // It takes the secret partner's name, and a habit that isn't fading. The papers don't matter.
+  claim (result == :confession)
+    == (is_kept_up and suspect == applicant.bonded and suspect != applicant.on_paper)
+
+  // A complaint cites the partner on paper if they have the habit, and else the earlier bond only
+  // if the habit is fading.
+  claim if result != :confession {
+    if shown == applicant.on_paper.habit(topic) {
+      result == :accounted_for(applicant.on_paper)
+    } else if shown is not none and not is_kept_up {
+      applicant.earlier is some(former) and result == :accounted_for(former)
+    } else {
+      result == :wrong_suspect
+    }
   }
 
   habit = applicant.shows(topic) else return :wrong_suspect
-  if applicant.alibi(habit) is some(partner) { return :accounted_for(partner) }
-  if suspect == applicant.bonded { :confession } else { :wrong_suspect }
+  is_fading = applicant.is_fading(habit)
+  if applicant.has_swapped() and suspect == applicant.bonded and not is_fading {
+    return :confession
+  }
+
+  partner = applicant.alibi(habit) else return :wrong_suspect
+  if partner == applicant.on_paper or is_fading { :accounted_for(partner) } else { :wrong_suspect }
 }
 
 pub fn Sitting.has_asked(self, who: Character, question: Question) -> Bool {

@@ -13,13 +13,20 @@ test "the right suspect for a clue brings a confession, for both halves" {
   expect sitting.confessed_pair(:toad) is none and sitting.complaints.size == 0
 }
 
-test "a habit that the papers account for brings a complaint, even with the right suspect" {
+test "a fading habit brings a complaint, even with the right suspect" {
   day = sample_day()
-  expect judge(day.applicant(:agatha), :manner, :cat) == :accounted_for(:toad)
+  expect judge(day.applicant(:agatha), :appetite, :cat) == :accounted_for(:toad)
   expect judge(day.applicant(:hester), :fear, :cat) == :accounted_for(:goat)
 
-  sitting = replay(day, accuse(:agatha, :manner, :cat))
+  sitting = replay(day, accuse(:agatha, :appetite, :cat))
   expect sitting.uncovered.size == 0 and sitting.complaints.size == 1
+}
+
+test "a habit that the partner on paper has too brings a confession only for a secret partner" {
+  day = sample_day()
+  expect judge(day.applicant(:agatha), :manner, :cat) == :confession
+  expect judge(day.applicant(:agatha), :manner, :adder) == :accounted_for(:toad)
+  expect judge(day.applicant(:hester), :manner, :adder) == :accounted_for(:adder)
 }
 
 test "the same wrong suspect, named twice, is one complaint" {

@@ -52,12 +52,20 @@ view Suspects(applicant: Applicant, habit: Habit, on.pick: Character, on.close) 
   <h2 tabindex="-1" autofocus>
     "{name(applicant.who)} " <em>{habit.label}</em> ". Whose habit is that?"
   </h2>
-  <p>"If a partner in the papers has it, there’s nothing to find."</p>
+  <p>
+    if applicant.is_fading(habit) {
+      "It’s fading, so it’s a former partner’s, and it won’t bring a confession."
+    } else {
+      "It isn’t fading, so it’s the present partner’s, even if someone in the papers has it too."
+    }
+  </p>
   <ul class="declared">
     <li><Suspect who={applicant.on_paper} detail="on paper"/></li>
     if applicant.earlier is some(former) { <li><Suspect who={former} detail="earlier bond"/></li> }
   </ul>
-  <p>"If not, name the secret partner. A wrong challenge brings a complaint."</p>
+  <p>
+    "Name the secret partner for a habit that isn’t fading, and they’ll confess. Any other challenge brings a complaint."
+  </p>
   <ul class="suspects">
     for suspect in @suspects {
       <li>

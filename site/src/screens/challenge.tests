@@ -31,21 +31,17 @@ test "naming the owner of a clue brings a confession, and each half gives a reas
   expect tab.has_text(css(".half-witch .bubble"), "there was cider")
 }
 
-test "a habit from an earlier bond brings a complaint" {
+test "a fading habit from an earlier bond brings a complaint" {
   tab = open_office()
   challenge_craving(tab, "Hester", "Russet")
   expect tab.has_text(css("dialog .bubble"), "I had that from Omen, years ago")
   expect tallies(tab) == ["0 of 4", "1"]
 }
 
-test "a habit of the partner on paper brings a complaint, even from someone who has swapped" {
+test "a fading habit of the partner on paper brings a complaint, even from someone who has swapped" {
   tab = open_office()
-  call(tab, "Bryony & Tansy")
-  challenge_craving(tab, "Bryony", "Winifred")
-  expect tab.has_text(
-    css("dialog .bubble"),
-    "Tansy craves dandelions, and is standing right beside me",
-  )
+  expect accuse(tab, "Hester", :manner, "Tansy")[1]
+    .contains("Winifred puffs up, and is standing right beside me")
   expect tallies(tab) == ["0 of 4", "1"]
 }
 
@@ -80,6 +76,23 @@ test "the wrong suspect brings a complaint, and the clerk can try again" {
 
   challenge_craving(tab, "Winifred", "Bryony")
   expect tallies(tab) == ["1 of 4", "1"]
+}
+
+test "the dialog warns the clerk off a habit only if it's fading" {
+  tab = open_saved(`{"number":4,"moves":[]}`)
+  call(tab, "Isolde & Parson")
+  tab.click("Parson: Any fears?")
+  tab.click("Challenge Parson’s fear")
+  expect tab.texts(css("dialog p")) == [
+    "It isn’t fading, so it’s the present partner’s, even if someone in the papers has it too.",
+    "Name the secret partner for a habit that isn’t fading, and they’ll confess. Any other challenge brings a complaint.",
+  ]
+
+  tab.click("Never mind")
+  tab.click("Parson: Watch closely")
+  tab.click("Challenge Parson’s manner")
+  expect tab.texts(css("dialog p"))[0]
+    == "It’s fading, so it’s a former partner’s, and it won’t bring a confession."
 }
 
 test "looking at the suspects costs nothing" {

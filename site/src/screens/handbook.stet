@@ -18,17 +18,17 @@ view Detecting() {
     <ul>
       <li>"Every borrowed habit comes from a present or a former partner. Questions are free."</li>
       <li>
-        "A habit is a "
-        <b>"clue"</b>
-        " if neither the partner on paper nor an earlier bond has it. Press “Whose?” beside it, and name its owner."
+        "A habit that "
+        <b>"isn’t fading"</b>
+        " is the present partner’s. Press “Whose?” beside it and name the secret partner, and they’ll confess, even if a partner in the papers has it too. Any other challenge brings a complaint."
       </li>
       <li>
-        "If two in the queue have that habit, look for a second clue, or question them both. There’s always enough to be sure."
+        "If the partner on paper doesn’t have that habit, there has been a swap. If two in the queue have it, look for a second habit, or question them both. There’s always enough to be sure."
       </li>
       <li>
         "A "
         <b>"fading"</b>
-        " habit is a former partner’s. It can be a hint, but it’s never a clue."
+        " habit is a former partner’s. It can be a hint, but it never brings a confession."
       </li>
     </ul>
   </section>

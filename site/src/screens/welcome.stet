@@ -24,10 +24,12 @@ pub view Welcome() {
       </p>
       <ol>
         <li>
-          <b>"Question both halves."</b> " Look for a habit that no partner in their papers has."
+          <b>"Question both halves."</b>
+          " A habit that isn’t fading is the present partner’s, whatever the papers say."
         </li>
         <li>
-          <b>"Say whose it is."</b> " Name the secret partner, and they’ll tell you everything."
+          <b>"Say whose it is."</b>
+          " Name the secret partner for such a habit, and they’ll tell you everything."
         </li>
         <li><b>"Register the old pairing, or the new."</b> " Not every swap was wise."</li>
       </ol>
