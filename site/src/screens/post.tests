@@ -1,5 +1,5 @@
 import test_tabs { BrowserTab, css }
-import ./clerk { call, challenge_craving, open_office, tallies, uncover }
+import ./clerk { accuse, call, challenge_craving, choose_day, open_office, tallies, uncover }
 
 with test_tabs
 
@@ -17,6 +17,33 @@ fn letter_from(tab: BrowserTab, writer: Str) -> Text {
 fn hearts(tab: BrowserTab) -> List<Text> {
   tab.texts(css("figcaption")).map(caption => caption.replace(" of 4 hearts", ""))
 }
+
+fn close_leaving_some_alone(tab: BrowserTab) {
+  tab.click("Close the office")
+  tab.click("Leave them alone")
+}
+
+// The best register of the first day needs only these two of its four secrets.
+fn enter_the_best_register(tab: BrowserTab) {
+  accuse(tab, "Mudge", :appetite, "Griselda")
+  accuse(tab, "Isolde", :fear, "Russet")
+  tab.click("Register Isolde & Russet")
+  tab.click("Register Griselda & Mudge")
+  register_as_on_paper(tab, ["Bryony & Tansy", "Dorcas & Quibble", "Juniper & Zebedee"])
+}
+
+fn play_a_perfect_day(tab: BrowserTab) {
+  accuse(tab, "Winifred", :appetite, "Bryony")
+  accuse(tab, "Tansy", :manner, "Hester")
+  enter_the_best_register(tab)
+  close_leaving_some_alone(tab)
+}
+
+const perfect_citations: List<Text> = [
+  "You found 4 of 4 secret bonds.",
+  "Nobody complained about you.",
+  "32 hearts, of a possible 32.",
+]
 
 test "a perfect day earns all three seals" {
   tab = open_office()
@@ -152,4 +179,42 @@ test "each seal says whether it was awarded, and why" {
 
   tab.click("What did I miss?")
   expect tab.texts(css(".missed b")) == ["Hester & Tansy:", "Griselda & Mudge:", "Isolde & Russet:"]
+}
+
+test "reading the answers and turning back the year earns no seal, but starting over may" {
+  tab = open_office()
+  close_leaving_some_alone(tab)
+  tab.click("Turn back the year")
+  play_a_perfect_day(tab)
+  if each(false, true) { tab.reload() }
+
+  expect tab.count(css(".earned")) == 0
+  expect tab.texts(css(".seals p")) == [
+    "You found 0 of 4 secret bonds.",
+    "Nobody complained, but you challenged nobody.",
+    "17 hearts, of a possible 32.",
+  ]
+  expect tab.texts(css(".revised")) == [
+    "These seals are from the first closing. The register now brings 32 hearts, of a possible 32.",
+  ]
+  expect letter_from(tab, "Griselda").contains("P.S. from Mudge") and tab.count(css(".missed")) == 0
+
+  choose_day(tab, 1)
+  play_a_perfect_day(tab)
+  expect tab.count(css(".earned")) == 3 and tab.count(css(".revised")) == 0
+}
+
+test "trying things out after turning back the year costs no seal" {
+  tab = open_office()
+  play_a_perfect_day(tab)
+  tab.click("Turn back the year")
+  tab.click("Strike out Juniper & Zebedee")
+  expect accuse(tab, "Quibble", :manner, "Hester")[0] == "Quibble lodges a complaint"
+  close_leaving_some_alone(tab)
+
+  expect tab.count(css(".earned")) == 3 and tab.texts(css(".seals p")) == perfect_citations
+  expect tab.texts(css(".revised")) == [
+    "These seals are from the first closing. The register now brings 31 hearts, of a possible 32.",
+  ]
+  expect letter_from(tab, each("Juniper", "Zebedee")).contains("and went home alone")
 }
