@@ -20,7 +20,6 @@ It's written in Stet, whose pages are experimental. It has been tried only in Ch
 
 The spec doesn't settle these, so each is as it was built.
 
-2. **Should seals count after "Turn back the year"?** The letters give away every secret, so a clerk can close the office, read them, turn back and earn all three. The seals could be fixed at the first closing.
 3. **Should a finished day be kept?** "On to day 2" drops the register and the letters without asking, and no record of the seals is kept.
 4. **Should the same wrong challenge count twice?** They complain again, but the tally counts it once.
 5. **Should the Casebook list "nothing borrowed", and earlier bonds?** It leaves both out, so it doesn't show who has been asked everything.
@@ -45,6 +44,7 @@ The spec doesn't settle these, so each is as it was built.
 | Everyone has exactly the hearts that the Handbook gives for their need and temper, with a partner or alone. Nobody who's alone has all four, or more than they'd have with a partner who meets their need and doesn't grate. | Proved. Each temper is proved to suit one and grate on one, but which ones is only tested. | fortune.stet |
 | A need, a quarrel or a kindred temper is given as the reason for a swap only when it's so, and a whim just when the swap gained them nothing in need or temper. | Proved of the motive that's picked. Its wording is only tested. | fortune.stet |
 | The Sharp Eye is awarded just when every secret bond was uncovered, and the Light Touch just when one was and nobody complained. | Proved. The Kind Heart, and the totals of hearts behind it, are only tested. | outcome.stet |
+| The seals are awarded for the day as it stood at the first closing, and no later move changes that. | Proved. That the report shows those seals is only tested, on days and moves that are drawn at random. | sitting.stet |
 
 The compiler also checks that every save goes through one function, in office.stet. What that function does is only tested.
 
@@ -73,7 +73,7 @@ Tests check that each of the cast gets their own drawing, and which animation ea
 - Questions are free, and a complaint costs only a seal, so a clue can never be lost.
 - An earlier partner is one of the cast who isn't in today's queue. Their fading habits are the red herrings.
 - The letters follow the register, and not the secret bond. Some are happier alone, so the best register may leave a pair out.
-- "Turn back the year" reopens the same day, to try other decisions. The seals are then worked out afresh.
+- "Turn back the year" reopens the same day, to try other decisions. The seals and their citations stay as they were at the first closing, in saved games too. After a later closing, the report says so and gives the present register's hearts, and the letters and "What did I miss?" follow the day as it now stands. Starting the day over clears everything.
 - Of the game, only the day's number and the moves are saved. So a change to the dealing, or to the cast, would change the queue under anyone's saved game, and a test refuses it.
 - A saved game's challenges are judged by today's rule, whenever they were made. Once one of them has uncovered a bond, later challenges of either half count for nothing.
 - The calendar opens blank, so that no day is wiped until a number has been typed.

@@ -18,6 +18,8 @@ pub live number = @store.value.number
 pub live day = deal.deal(@number)
 pub live queue = @day.queue()
 pub live sitting = sittings.replay(@day, @store.value.moves)
+pub live first_closing = sittings.first_closing(@day, @store.value.moves)
+pub live has_closed_again = @store.value.moves.count(move => move == :close) > 1
 
 // This changes whenever a day is started, even the same one. What was on the desk goes with it.
 pub live game_id = "{@number}/{@store.value.starts}"

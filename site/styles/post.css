@@ -7,6 +7,8 @@
 .seals small { color: #b9aac4; font-style: italic; font-weight: 400; }
 .seals .earned h3, .seals .earned small { color: var(--brass); }
 
+.revised { font-style: italic; text-align: center; }
+
 .missed { border: 0; text-align: center; }
 .missed summary { justify-content: center; gap: 0.5rem; width: fit-content; margin-inline: auto; color: var(--brass); cursor: pointer; }
 .missed ul { display: grid; gap: 0.3rem; padding: 0.3rem 0 0; list-style: none; }

@@ -203,6 +203,25 @@ pub fn replay(take day: Day, moves: [Move]) -> Sitting {
   sitting
 }
 
+// The day as it stood when the office was first closed, which is what the seals are awarded for.
+pub fn first_closing(day: Day, moves: [Move]) -> Sitting? {
+  claim (result is none) == not moves.has(:close)
+  claim every at in 0..moves.size {
+    if moves[at] == :close and not moves[..at].has(:close) {
+      result is some(settled) and identical(settled, played(day, moves[..at + 1]))
+    }
+  }
+
+  at = try moves.find(:close)
+  replay(day, moves[..at + 1])
+}
+
+// Nothing that's done after the first closing changes what the seals are awarded for.
+pub proof fn the_first_closing_is_final(day: Day, moves: [Move], so_far: Size) {
+  require so_far <= moves.size and moves[..so_far].has(:close)
+  claim identical(first_closing(day, moves), first_closing(day, moves[..so_far]))
+}
+
 // However the day has gone so far, a clue can still be found and followed up.
 pub proof fn a_clue_uncovers_its_swap(start: Sitting, who: Character, topic: Topic) {
   require not start.is_closed and start.day.has(who)

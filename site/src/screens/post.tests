@@ -168,7 +168,7 @@ test "each seal says whether it was awarded, and why" {
   tab.click("Leave them alone")
   expect tab.texts(css(".seals p"))[1] == "Nobody complained, but you challenged nobody."
 
-  tab.click("Turn back the year")
+  choose_day(tab, 1)
   uncover(tab, "Winifred", "Bryony")
   tab.click("Close the office")
   tab.click("Leave them alone")

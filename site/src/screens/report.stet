@@ -8,11 +8,18 @@ import ../rules/traits { Topic }
 import ../words/names { name, pair_name }
 
 pub view Report() {
+  settled = office.first_closing else return
+
   <section class="report">
     <h2 tabindex="-1" autofocus>"One year later, the post comes"</h2>
     <ul class="seals">
-      for seal in Seal.all { <Award seal={seal}/> }
+      for seal in Seal.all { <Award settled={settled} seal={seal}/> }
     </ul>
+    if office.has_closed_again {
+      <p class="revised">
+        "These seals are from the first closing. The register now brings {hearts(office.sitting)}."
+      </p>
+    }
     <Missed/>
   </section>
 }
@@ -37,8 +44,8 @@ fn giveaway(informant: Applicant) -> Text {
   "{name(informant.who)} {clues.join(" and ")}, and could only have had that from {name(informant.bonded)}."
 }
 
-view Award(seal: Seal) {
-  live is_earned = outcome.has_earned(office.sitting, seal)
+view Award(settled: Sitting, seal: Seal) {
+  live is_earned = outcome.has_earned(settled, seal)
 
   <li class.earned={@is_earned}>
     <span class="wax">
@@ -55,7 +62,7 @@ view Award(seal: Seal) {
           if @is_earned { "awarded" } else { "withheld" }
         </small>
       </h3>
-      <p>{citation(office.sitting, seal)}</p>
+      <p>{citation(settled, seal)}</p>
     </div>
   </li>
 }
@@ -73,7 +80,10 @@ fn citation(sitting: Sitting, seal: Seal) -> Text {
     :light_touch if complaints > 0 => "You drew {complaints.with_noun("complaint", "complaints")}."
     :light_touch if found == 0 => "Nobody complained, but you challenged nobody."
     :light_touch => "Nobody complained about you."
-    :kind_heart =>
-      "{outcome.total_hearts(sitting)} hearts, of a possible {outcome.most_hearts(sitting.day)}."
+    :kind_heart => "{hearts(sitting)}."
   }
+}
+
+fn hearts(sitting: Sitting) -> Text {
+  "{outcome.total_hearts(sitting)} hearts, of a possible {outcome.most_hearts(sitting.day)}"
 }
