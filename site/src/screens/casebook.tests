@@ -30,3 +30,17 @@ test "a search finds who owns a habit, and who has been seen with it" {
   wait(1s)
   expect tab.texts(css("tbody .named")) == ["Griselda", "Bryony"]
 }
+
+test "a row says which question found nothing borrowed, and gives any earlier bond" {
+  tab = open_office()
+  tab.click("Winifred: Any fears?")
+  tab.click("Casebook")
+  expect tab.texts(css("tbody .note")).filter(note => not note.is_empty()) == ["no borrowed fear"]
+  expect tab.has_text(css("tbody tr:nth-child(2)"), "no borrowed fear")
+  expect tab.texts(css("tbody .past"))[..2]
+    == ["Omen: bobs up and down, dreads scarecrows, craves raw eggs", "none"]
+
+  tab.type("Search for a habit", "Omen")
+  wait(1s)
+  expect tab.texts(css("tbody .named")) == ["Hester"]
+}
