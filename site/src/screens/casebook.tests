@@ -1,5 +1,8 @@
-import test_tabs { css, wait }
-import ./clerk { open_office, uncover }
+import json
+import test_tabs { BrowserTab, css, wait }
+import ../rules/deal
+import ../rules/sitting { Move }
+import ./clerk { call, open_office, open_saved, uncover }
 
 with test_tabs
 
@@ -43,4 +46,63 @@ test "a row says which question found nothing borrowed, and gives any earlier bo
   tab.type("Search for a habit", "Omen")
   wait(1s)
   expect tab.texts(css("tbody .named")) == ["Hester"]
+}
+
+// These are in the desk's order, each with what the Casebook says if nothing was borrowed.
+const questions: List<(Question, Text)> = [
+  (:habit(:manner), "no borrowed manner"),
+  (:habit(:fear), "no borrowed fear"),
+  (:habit(:appetite), "no borrowed craving"),
+  (:home, ""),
+]
+
+data Read { notes: List<Text>, earlier_name: Text?, earlier_habits: List<Text> }
+
+fn read_at_the_desk(tab: BrowserTab, side: Str) -> Read {
+  Read {
+    notes: tab.texts(css("{side} .note")),
+    earlier_name: tab.texts(css("{side} .earlier .named")).first().map(full => full.cut(' ').0),
+    earlier_habits: tab.texts(css("{side} .earlier .habit")),
+  }
+}
+
+// Over the 16 runs of a day, each applicant is asked every possible set of the four questions.
+test "each row has just the notes and the earlier bond that the desk shows, and can be found by it" {
+  set_time_limit(120s)
+  (number, run) = (each(1, 4), each(0..16))
+  var moves = List<Move>()
+  for place, who in deal.deal(number).applicants.keys() {
+    for bit, (question, _) in questions {
+      if (((run + place) >> bit) & 1) == 1 { moves.push(:ask(who, question)) }
+    }
+  }
+
+  tab = open_saved(json.encode(office.Saved { number, moves }))
+  var halves = List<Read>()
+  for pair in tab.texts(css(".ticket-names")) {
+    call(tab, pair)
+    for side in [".half-witch", ".half-animal"] { halves.push(read_at_the_desk(tab, side)) }
+  }
+
+  tab.click("Casebook")
+  listed = tab.texts(css("tbody .named"))
+  for row, half in halves {
+    borrowed = List.filled_by(3, i => half.notes[i].replace("nothing borrowed", questions[i].1))
+    expect tab.texts(css("tbody tr:nth-child({row + 1}) .note"))
+      == [borrowed.filter(note => not note.is_empty()).join(", "), half.notes[3], ""]
+  }
+
+  expect tab.texts(css("tbody .past")) == halves.map(half => match half.earlier_name {
+    some(former) => "{former}: {half.earlier_habits.join(", ")}"
+    none => "none"
+  })
+
+  // Each run searches for another row's earlier bond.
+  row = run % halves.size
+  former = halves[row].earlier_name else return
+  for words in [former] + halves[row].earlier_habits {
+    tab.type("Search for a habit", words)
+    wait(1s)
+    expect tab.texts(css("tbody .named")).has(listed[row])
+  }
 }
