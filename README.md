@@ -22,7 +22,6 @@ The spec doesn't settle these, so each is as it was built.
 
 3. **Should a finished day be kept?** "On to day 2" drops the register and the letters without asking, and no record of the seals is kept.
 4. **Should the same wrong challenge count twice?** They complain again, but the tally counts it once.
-5. **Should the Casebook list "nothing borrowed", and earlier bonds?** It leaves both out, so it doesn't show who has been asked everything.
 6. **Is a save worth more care?** One that can't be read gives a clean first day with no message, though its text is kept aside. A browser that's killed can lose the last minute of moves.
 
 ## The rules that it keeps
@@ -76,6 +75,7 @@ Tests check that each of the cast gets their own drawing, and which animation ea
 - "Turn back the year" reopens the same day, to try other decisions. The seals and their citations stay as they were at the first closing, in saved games too. After a later closing, the report says so and gives the present register's hearts, and the letters and "What did I miss?" follow the day as it now stands. Starting the day over clears everything.
 - Of the game, only the day's number and the moves are saved. So a change to the dealing, or to the cast, would change the queue under anyone's saved game, and a test refuses it.
 - A saved game's challenges are judged by today's rule, whenever they were made. Once one of them has uncovered a bond, later challenges of either half count for nothing.
+- The Casebook has a note for every question that has been asked, such as "no borrowed fear", and each earlier bond's name and habits. Its search finds all of those.
 - The calendar opens blank, so that no day is wiped until a number has been typed.
 - Tabs share one game. A press in a tab that has missed a save only brings it up to date. "Close the office?" goes away if another tab starts a day, and is asked again if that tab has left someone else out.
 

@@ -21,9 +21,14 @@ dialog footer { display: flex; justify-content: end; gap: 0.5rem; }
 
 .casebook { --cameo: 1.6rem; --row-background: var(--paper); width: min(74rem, 100vw - 1rem); max-width: none; margin-block-start: 1.5rem; }
 .casebook > header { display: flex; flex-wrap: wrap; align-items: center; justify-content: space-between; gap: 0.5rem; margin-block-end: 0.5rem; }
-.casebook td { padding-block: 0.25rem; border-color: var(--rule); font-size: 0.95rem; }
-.casebook .own { white-space: normal; min-width: min(23rem, 35vw); }
+.casebook td { padding-block: 0.25rem; border-color: var(--rule); font-size: 0.95rem; line-height: 1.15; }
+.casebook :is(.own, .past) { white-space: normal; }
 .casebook .named { vertical-align: middle; }
+
+/* Seven columns only just fit a tablet. On anything narrower, the rows become cards. */
+@media (48rem < width < 64rem) {
+  .casebook :is(th, td) { min-width: 0; padding-inline: 0.4rem; }
+}
 
 .suspect {
   --cameo: 2.2rem;

@@ -16,6 +16,7 @@ data Entry {
   ticket: Int,
   name: Text,
   own: Text,
+  earlier: Text,
   borrowed: Text,
   home: Text,
   secret: Text,
@@ -30,21 +31,31 @@ fn entry_for(who: Character) -> Entry {
     who,
     ticket: office.ticket_of(who),
     name: name(who),
-    own: who.habits.map(habit => habit.label).join(", "),
-    borrowed: notes(
-      applicant,
-      Topic.all
-        .filter(topic => applicant.shows(topic) is not none)
-        .map(topic => Question.habit(topic)),
-    ),
+    own: own_habits(who),
+    earlier: applicant.earlier.map(former => "{name(former)}: {own_habits(former)}") else "none",
+    borrowed: notes(applicant, Topic.all.map(topic => Question.habit(topic))),
     home: notes(applicant, [:home]),
     secret: if office.sitting.confessed_pair(who) is none { "" } else { name(applicant.bonded) },
   }
 }
 
+fn own_habits(who: Character) -> Text { who.habits.map(habit => habit.label).join(", ") }
+
 fn notes(applicant: Applicant, questions: [Question]) -> Text {
   asked = questions.filter(question => office.sitting.has_asked(applicant.who, question))
-  asked.map(question => note(applicant, question)).join(", ")
+  asked.map(question => note_in_full(applicant, question)).join(", ")
+}
+
+// At the desk, "nothing borrowed" stands beside its question. Here it has to say which that was.
+fn note_in_full(applicant: Applicant, question: Question) -> Text {
+  if question is :habit(topic) and applicant.shows(topic) is none { return nothing_borrowed(topic) }
+  note(applicant, question)
+}
+
+table nothing_borrowed(topic: Topic) -> Str {
+  :manner   => "no borrowed manner"
+  :fear     => "no borrowed fear"
+  :appetite => "no borrowed craving"
 }
 
 pub view Casebook(on.close) {
@@ -53,6 +64,7 @@ pub view Casebook(on.close) {
     data_table.column("name", "Name"),
     data_table.column("ticket", "Ticket"),
     data_table.column("own", "Own habits", sortable: false, cell_class: "own"),
+    data_table.column("earlier", "Earlier bond", sortable: false, cell_class: "past"),
     data_table.column("borrowed", "Borrowed habits", sortable: false, cell_class: "wrap"),
     data_table.column("home", "At home", cell_class: "wrap"),
     data_table.column("secret", "Secret bond"),

@@ -106,3 +106,17 @@ test "each row has just the notes and the earlier bond that the desk shows, and 
     expect tab.texts(css("tbody .named")).has(listed[row])
   }
 }
+
+// A table that's too wide scrolls inside the dialog, which the test of every screen wouldn't see.
+test "a full Casebook needs no sideways scrolling, on a phone or a tablet" {
+  set_time_limit(120s)
+  moves = deal.deal(365).applicants.keys().flat_map(who => questions.map(it => Move.ask(who, it.0)))
+  tab = open_saved(json.encode(office.Saved { number: 365, moves }))
+  tab.click("Casebook")
+  for width in [320, 360, 768, 780, 1024] {
+    tab.resize(width, 700)
+    wait(1s)
+    expect tab.bounding_box(css("table")).width <= tab.bounding_box(css("dialog > header")).width
+    expect not tab.overflows_horizontally(css("td"))
+  }
+}
