@@ -281,3 +281,25 @@ test "a save that can't be read gives a clean first day" {
   tab.click("Register Hester & Winifred")
   expect tab.is_visible("Day 1") and tab.texts(css(".entry")) == ["Hester & Winifred"]
 }
+
+const apology = "The saved day couldn’t be read, so the office is starting afresh."
+
+test "the first screen says that a save couldn't be read, until play has been saved again" {
+  tab = open_saved(`{"number":4,"moves":[{"ask":["kez`)
+  expect tab.is_visible(apology)
+  tab.click("Open the office")
+  expect not tab.is_visible(apology)
+
+  tab.reload()
+  expect tab.is_visible(apology)
+  tab.click("Open the office")
+  tab.click("Hester: Any fears?")
+  tab.reload()
+  expect tab.texts(css(".asked .note")) == ["dreads scarecrows (fading)"]
+  expect not tab.is_visible(apology)
+}
+
+test "someone with no save isn't told that it couldn't be read" {
+  tab = open_tab("/")
+  expect tab.is_visible("Open the office") and not tab.is_visible(apology)
+}
