@@ -303,3 +303,30 @@ test "someone with no save isn't told that it couldn't be read" {
   tab = open_tab("/")
   expect tab.is_visible("Open the office") and not tab.is_visible(apology)
 }
+
+const whole_save = `{"number":4,"moves":[{"ask":["keziah","home"]}],"starts":1}`
+
+test "whatever is saved, the page either opens that game or says that it couldn't" {
+  set_time_limit(120s)
+  cut_off = List.filled_by(whole_save.size + 1, size => "{whole_save.first_bytes(size)}")
+  garbled = [
+    ("4", "366"), ("4", "0"), ("4", `"four"`), ("keziah", "nobody"), ("ask", "dance"), ("1", "-1"),
+    (whole_save, "null"), (whole_save, "[]"),
+  ].map(((right, wrong)) => whole_save.replace(right, wrong))
+
+  tab = open_blank_tab()
+  for saved in cut_off + garbled {
+    tab.store(:local, "registry", saved)
+    tab.visit("/")
+    expect tab.is_visible("Day 4") == (saved == whole_save)
+    expect tab.is_visible(apology) == (saved != whole_save)
+  }
+}
+
+test "a tab that's open keeps its game when the save is spoiled, and saves it again" {
+  tab = open_saved(whole_save)
+  tab.store(:local, "registry", whole_save.first_bytes(20), is_heard: each(true, false))
+  tab.click("Winifred: How is home?")
+  tab.reload()
+  expect tab.count(css(".asked")) == 2 and not tab.is_visible(apology)
+}
