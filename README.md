@@ -16,14 +16,6 @@ There are 365 days, each with the same queue for everyone. The Handbook has the 
 
 It's written in Stet, whose pages are experimental. It has been tried only in Chromium.
 
-## Questions for the owner
-
-The spec doesn't settle these, so each is as it was built.
-
-3. **Should a finished day be kept?** "On to day 2" drops the register and the letters without asking, and no record of the seals is kept.
-4. **Should the same wrong challenge count twice?** They complain again, but the tally counts it once.
-6. **Is a save worth more care?** One that can't be read gives a clean first day with no message, though its text is kept aside. A browser that's killed can lose the last minute of moves.
-
 ## The rules that it keeps
 
 | Rule | How it's known | In site/src/rules/ |
@@ -76,6 +68,9 @@ Tests check that each of the cast gets their own drawing, and which animation ea
 - Of the game, only the day's number and the moves are saved. So a change to the dealing, or to the cast, would change the queue under anyone's saved game, and a test refuses it.
 - A saved game's challenges are judged by today's rule, whenever they were made. Once one of them has uncovered a bond, later challenges of either half count for nothing.
 - The Casebook has a note for every question that has been asked, such as "no borrowed fear", and each earlier bond's name and habits. Its search finds all of those.
+- "On to day 2" drops the finished day without asking, and no record of its seals is kept.
+- A save that can't be read gives a clean first day, and the first screen says so until play has been saved again. Its text is then kept aside.
+- A browser that's killed may lose the last minute of moves.
 - The calendar opens blank, so that no day is wiped until a number has been typed.
 - Tabs share one game. A press in a tab that has missed a save only brings it up to date. "Close the office?" goes away if another tab starts a day, and is asked again if that tab has left someone else out.
 

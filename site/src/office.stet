@@ -27,6 +27,9 @@ pub live game_id = "{@number}/{@store.value.starts}"
 // The Registrar's note is for someone who hasn't made a move yet.
 pub live is_new_here = not @has_entered and @store.value == Saved {}
 
+// This stays true, even after a reload, until play has been saved again.
+pub live is_save_unreadable = @store.is_unreadable
+
 // The pair at the desk, which is the first in the queue until the clerk calls another.
 pub live at_desk = @queue.first_where(pair => @called is some(who) and pair.has(who)) else @queue[0]
 

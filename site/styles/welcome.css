@@ -1,5 +1,6 @@
 .welcome { display: grid; justify-items: center; align-content: center; min-height: calc(100dvh - 2rem); padding-block-start: 1rem; }
 .welcome h1 { color: var(--brass); font-size: clamp(1.9rem, 5.5vw, 3.6rem); line-height: 1.1; text-align: center; }
+.apology { margin-block-start: 1rem; color: var(--wax); font-weight: 700; text-align: center; }
 
 .parade {
   display: flex;

@@ -9,6 +9,11 @@ const parade: List<(Character, Character)> = [(:agatha, :toad), (:cordelia, :owl
 pub view Welcome() {
   <main class="welcome">
     <h1>"The Registry of Familiars"</h1>
+    if office.is_save_unreadable {
+      <p class="paper apology" role="alert">
+        "The saved day couldn’t be read, so the office is starting afresh."
+      </p>
+    }
     <div class="parade">
       for (witch, animal) in parade key witch.name {
         <Portrait who={witch} manner={animal.habit(:manner)}/>
