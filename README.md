@@ -2,7 +2,7 @@
 
 A small detective game, in HTML and SVG. You're the clerk who registers witches and their animals, and several pairs in today's queue have traded partners on the quiet.
 
-1. **Call a pair, and question both halves.** Partners catch each other's habits, and one that isn't fading is the present partner's, whatever the papers say.
+1. **Call a pair, and question both halves.** Partners catch each other's habits, and one that isn't fading is the present partner's. So look for one that the partner on paper doesn't have.
 2. **Press "Whose?" and name the secret partner.** If the name is right and the habit isn't fading, they confess, and tell you why. Otherwise they complain.
 3. **Register the old pairing or the new.** Ask about home first, since not every swap was wise. Whoever you leave out spends the year alone.
 4. **Close the office,** and read the letters that come a year later.

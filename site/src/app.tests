@@ -70,8 +70,8 @@ test "the handbook gives the hearts that the rules are proved to give" {
 test "the Registrar's note and the handbook say which challenges bring a confession" {
   tab = open_tab("/")
   expect tab.texts(css(".memo li"))[..2] == [
-    "Question both halves. A habit that isn’t fading is the present partner’s, whatever the papers say.",
-    "Say whose it is. Name the secret partner for such a habit, and they’ll tell you everything.",
+    "Question both halves. A habit that isn’t fading is the present partner’s, so look for one that the partner on paper doesn’t have.",
+    "Say whose it is. Name the secret partner for any habit that isn’t fading, and they’ll tell you everything.",
   ]
 
   tab.click("Open the office")

@@ -56,7 +56,7 @@ view Suspects(applicant: Applicant, habit: Habit, on.pick: Character, on.close) 
     if applicant.is_fading(habit) {
       "It’s fading, so it’s a former partner’s, and it won’t bring a confession."
     } else {
-      "It isn’t fading, so it’s the present partner’s, even if someone in the papers has it too."
+      "It isn’t fading, so it’s the present partner’s, whether on paper or in secret."
     }
   </p>
   <ul class="declared">
@@ -64,7 +64,7 @@ view Suspects(applicant: Applicant, habit: Habit, on.pick: Character, on.close) 
     if applicant.earlier is some(former) { <li><Suspect who={former} detail="earlier bond"/></li> }
   </ul>
   <p>
-    "Name the secret partner for a habit that isn’t fading, and they’ll confess. Any other challenge brings a complaint."
+    "Name the secret partner for a habit that isn’t fading, and they’ll confess, even if a partner in the papers has it too. Any other challenge brings a complaint."
   </p>
   <ul class="suspects">
     for suspect in @suspects {

@@ -84,8 +84,8 @@ test "the dialog warns the clerk off a habit only if it's fading" {
   tab.click("Parson: Any fears?")
   tab.click("Challenge Parson’s fear")
   expect tab.texts(css("dialog p")) == [
-    "It isn’t fading, so it’s the present partner’s, even if someone in the papers has it too.",
-    "Name the secret partner for a habit that isn’t fading, and they’ll confess. Any other challenge brings a complaint.",
+    "It isn’t fading, so it’s the present partner’s, whether on paper or in secret.",
+    "Name the secret partner for a habit that isn’t fading, and they’ll confess, even if a partner in the papers has it too. Any other challenge brings a complaint.",
   ]
 
   tab.click("Never mind")

@@ -30,11 +30,11 @@ pub view Welcome() {
       <ol>
         <li>
           <b>"Question both halves."</b>
-          " A habit that isn’t fading is the present partner’s, whatever the papers say."
+          " A habit that isn’t fading is the present partner’s, so look for one that the partner on paper doesn’t have."
         </li>
         <li>
           <b>"Say whose it is."</b>
-          " Name the secret partner for such a habit, and they’ll tell you everything."
+          " Name the secret partner for any habit that isn’t fading, and they’ll tell you everything."
         </li>
         <li><b>"Register the old pairing, or the new."</b> " Not every swap was wise."</li>
       </ol>
