@@ -34,7 +34,8 @@ It's written in Stet, whose pages are experimental. It has been tried only in Ch
 | Everyone in the queue is in exactly one of the households that write, with their registered partner or alone. | Proved. | outcome.stet |
 | Everyone has exactly the hearts that the Handbook gives for their need and temper, with a partner or alone. Nobody who's alone has all four, or more than they'd have with a partner who meets their need and doesn't grate. | Proved. Each temper is proved to suit one and grate on one, but which ones is only tested. | fortune.stet |
 | A need, a quarrel or a kindred temper is given as the reason for a swap only when it's so, and a whim just when the swap gained them nothing in need or temper. | Proved of the motive that's picked. Its wording is only tested. | fortune.stet |
-| The Sharp Eye is awarded just when every secret bond was uncovered, and the Light Touch just when one was and nobody complained. | Proved. The Kind Heart, and the totals of hearts behind it, are only tested. | outcome.stet |
+| The Sharp Eye is awarded just when every secret bond was uncovered, and the Light Touch just when one was and nobody complained. | Proved. | outcome.stet |
+| The Kind Heart is awarded just when the register brings the most hearts possible, whatever was missed and whoever complained. Everyone's hearts are counted once. | Proved, of a figure for the most possible that depends only on the day. That no register beats that figure, and that one reaches it, is only tested, on all 365 days. | outcome.stet |
 | The seals are awarded for the day as it stood at the first closing, and no later move changes that. | Proved. That the report shows those seals is only tested, on days and moves that are drawn at random. | sitting.stet |
 
 The compiler also checks that every save goes through one function, in office.stet. What that function does is only tested.

@@ -80,7 +80,55 @@ fn writes(register: Register, who: Character) -> Bool {
   who.kind == :witch or register.partner_of(who) is none
 }
 
-pub fn total_hearts(sitting: Sitting) -> Int { households(sitting).sum(home => home.hearts()) }
+// What the register brings one applicant. It can see nothing else of the sitting.
+spec fn hearts_of(register: Register, who: Character) -> Int {
+  fortune.hearts(who, register.partner_of(who))
+}
+
+pub fn total_hearts(sitting: Sitting) -> Int {
+  // Everyone in the queue is counted once, and only the register decides their hearts.
+  claim result == sitting.day.applicants.keys().sum(who => hearts_of(sitting.register, who))
+
+  homes = households(sitting)
+  proof households_add_up(homes, sitting.day.applicants.keys(), sitting.register)
+  homes.sum(home => home.hearts())
+}
+
+proof fn households_add_up(homes: [Household], people: [Character], register: Register) {
+  require people.all_distinct(who => who)
+  require every home in homes { home.partner == register.partner_of(home.writer) }
+  require every who: Character {
+    people.has(who) == any home in homes { home.has(who) }
+  }
+
+  require every i in 0..homes.size {
+    every j in 0..i {
+      every who: Character { not (homes[i].has(who) and homes[j].has(who)) }
+    }
+  }
+
+  claim homes.sum(home => home.hearts()) == people.sum(who => hearts_of(register, who))
+
+  last = homes.last() else return
+  households_add_up(homes[..homes.size - 1], people.filter(who => not last.has(who)), register)
+  filter_sum(people, who => not last.has(who), who => hearts_of(register, who))
+  a_household_adds_up(last, people.filter(who => not (not last.has(who))), register)
+}
+
+proof fn a_household_adds_up(home: Household, members: [Character], register: Register) {
+  require members.all_distinct(who => who) and home.partner == register.partner_of(home.writer)
+  require every who: Character { members.has(who) == home.has(who) }
+  claim home.hearts() == members.sum(who => hearts_of(register, who))
+
+  if home.partner is some(partner) {
+    prove partner != home.writer and register.partner_of(partner) == home.writer
+    pigeonhole(members, who => who, [home.writer, partner])
+    prove members == [home.writer, partner] or members == [partner, home.writer]
+  } else {
+    pigeonhole(members, who => who, [home.writer])
+    prove members == [home.writer]
+  }
+}
 
 // The most hearts that any register of old and new pairings could bring.
 pub fn most_hearts(day: Day) -> Int {
@@ -119,6 +167,13 @@ pub fn has_earned(sitting: Sitting, seal: Seal) -> Bool {
   // Nor is the Light Touch withheld from a clerk who found something and drew no complaint.
   claim if seal == :light_touch and sitting.complaints.size == 0 {
     result == any pair: Pair { sitting.uncovered.has(pair) }
+  }
+
+  // The Kind Heart is for the most hearts possible, whatever was missed and whoever complained.
+  claim if seal == :kind_heart {
+    spec brought = sitting.day.applicants.keys().sum(who => hearts_of(sitting.register, who))
+
+    result == (brought == most_hearts(sitting.day))
   }
 
   proof counting_finds_any_missed(sitting.uncovered.keys(), sitting.day.secrets())

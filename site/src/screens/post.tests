@@ -181,6 +181,18 @@ test "each seal says whether it was awarded, and why" {
   expect tab.texts(css(".missed b")) == ["Hester & Tansy:", "Griselda & Mudge:", "Isolde & Russet:"]
 }
 
+test "the best register earns the Kind Heart, whatever was missed and whoever complained" {
+  tab = open_office()
+  expect accuse(tab, "Hester", :appetite, "Tansy")[0] == "Hester lodges a complaint"
+  enter_the_best_register(tab)
+  close_leaving_some_alone(tab)
+
+  expect tab.texts(css(".seals h3"))
+    == ["The Sharp Eye withheld", "The Light Touch withheld", "The Kind Heart awarded"]
+  expect tab.texts(css(".seals p"))
+    == ["You found 2 of 4 secret bonds.", "You drew 1 complaint.", "32 hearts, of a possible 32."]
+}
+
 test "reading the answers and turning back the year earns no seal, but starting over may" {
   tab = open_office()
   close_leaving_some_alone(tab)
