@@ -94,6 +94,7 @@ pub fn total_hearts(sitting: Sitting) -> Int {
   homes.sum(home => home.hearts())
 }
 
+// Counting by households comes to the same as counting one by one.
 proof fn households_add_up(homes: [Household], people: [Character], register: Register) {
   require people.all_distinct(who => who)
   require every home in homes { home.partner == register.partner_of(home.writer) }
@@ -112,7 +113,7 @@ proof fn households_add_up(homes: [Household], people: [Character], register: Re
   last = homes.last() else return
   households_add_up(homes[..homes.size - 1], people.filter(who => not last.has(who)), register)
   filter_sum(people, who => not last.has(who), who => hearts_of(register, who))
-  a_household_adds_up(last, people.filter(who => not (not last.has(who))), register)
+  a_household_adds_up(last, people.filter(who => last.has(who)), register)
 }
 
 proof fn a_household_adds_up(home: Household, members: [Character], register: Register) {
@@ -121,12 +122,8 @@ proof fn a_household_adds_up(home: Household, members: [Character], register: Re
   claim home.hearts() == members.sum(who => hearts_of(register, who))
 
   if home.partner is some(partner) {
-    prove partner != home.writer and register.partner_of(partner) == home.writer
     pigeonhole(members, who => who, [home.writer, partner])
     prove members == [home.writer, partner] or members == [partner, home.writer]
-  } else {
-    pigeonhole(members, who => who, [home.writer])
-    prove members == [home.writer]
   }
 }
 
