@@ -26,7 +26,7 @@ It's written in Stet, whose pages are experimental. It has been tried only in Ch
 | The queue lists every pair on paper, once. | Proved. | day.stet |
 | Nobody who is faithful shows a clue, and nobody confesses to a bond that they don't have. | Proved. | applicant.stet, sitting.stet |
 | While the office is open, naming the secret partner for a noted habit that isn't fading always brings the confession and no complaint, even if a partner in the papers has that habit too. Until the bond is uncovered, any other challenge of a noted habit brings a complaint, which is counted once however often it's made. | Proved. | sitting.stet |
-| A complaint cites the partner on paper if they have the habit, and else the earlier bond only if the habit is fading. Otherwise it's a denial, and nobody denies their own partner. | Proved of the answer that's picked. Its wording is only tested. | sitting.stet |
+| A complaint cites the partner on paper if they have the habit, and else the earlier bond only if the habit is fading. Otherwise it's a denial, and nobody denies their present partner. | Proved of the answer that's picked. Its wording is only tested. | sitting.stet |
 | No witch or animal is registered twice. | Proved. | register.stet |
 | While the office is open, a stamp is entered just when both halves are free, and the pairing is on paper or has been uncovered. Nothing else gets into the register, and striking out removes only its own line. | Proved. | sitting.stet |
 | Each move changes only its own part of the day. None loses a note, a confession or a complaint, and "Turn back the year" only reopens the office. | Proved. Starting a day isn't a move, and clears everything. | sitting.stet |
@@ -55,11 +55,13 @@ The last three know a line by a few telltale words, so they catch one that's in 
 
 These are tried on every control that the Tab key reaches, in a few scenes of the first day: a tab that has missed a save changes nothing, and two presses of Enter lose nothing of a day that's under way.
 
-These are tried on examples: the letters' openings, admissions and complaints, saving, several tabs at once, starting a day over, four widths of screen, and all that the page shows. Six days are solved through the page, from only what's on the screen.
+The Casebook is compared with the desk on two days, for every set of questions that an applicant could be asked.
+
+These are tried on examples: the letters' openings, admissions and complaints, saving, saves that can't be read, several tabs at once, starting a day over, four widths of screen, and all that the page shows. Six days are solved through the page, from only what's on the screen.
 
 Tests check that each of the cast gets their own drawing, and which animation each manner names. None judges how they look, or whether a greeting or a whim suits its speaker.
 
-## What I decided
+## Its other rules
 
 - A pair who have swapped come to the desk with their old partners, as their papers say. A new pairing can be registered only after a confession.
 - Questions are free, and a complaint costs only a seal, so a clue can never be lost.
