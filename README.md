@@ -4,7 +4,7 @@ A small detective game, in HTML and SVG. You're the clerk who registers witches 
 
 1. **Call a pair, and question both halves.** Partners catch each other's habits, and one that isn't fading is the present partner's. So look for one that the partner on paper doesn't have.
 2. **Press "Whose?" and name the secret partner.** If the name is right and the habit isn't fading, they confess, and tell you why. Otherwise they complain.
-3. **Register the old pairing or the new.** Ask about home first, since not every swap was wise. Whoever you leave out spends the year alone.
+3. **Register the old pairing or the new.** Ask about home first, and weigh the register on the Scales, since not every swap was wise. Whoever you leave out spends the year alone.
 4. **Close the office,** and read the letters that come a year later.
 
 There are 365 days, each with the same queue for everyone. The Handbook has the details, and the Casebook gathers what you've found. The day that you're on is saved in the browser.
@@ -75,7 +75,18 @@ Tests check that each of the cast gets their own drawing, and which animation ea
 - A save that can't be read gives a clean first day, and the first screen says so until play has been saved again. Its text is then kept aside.
 - A browser that's killed may lose the last minute of moves.
 - The calendar opens blank, so that no day is wiped until a number has been typed.
-- Tabs share one game. A press in a tab that has missed a save only brings it up to date. "Close the office?" goes away if another tab starts a day, and is asked again if that tab has left someone else out.
+- Tabs share one game. A press in a tab that has missed a save only brings it up to date. "Close the office?" goes away if another tab starts a day, and is asked again if that tab has left someone else out. At the first closing, it's asked again if anything that it said has changed.
+
+### The Scales, and closing
+
+- The Scales can be consulted while the office is open. They give away nothing that the clerk hasn't found out, never recommend a pairing, and never give the most hearts possible.
+- Tickets that uncovered bonds link together form a circle, and any other ticket is a circle by itself. Circles are in order of their lowest ticket.
+- Only "How is home?" informs a forecast. Someone who hasn't been asked has 0 to 4 with a partner, and 0 to 3 alone. Someone who has been asked has an exact figure alone, and with a partner who has been asked too. With one who hasn't, it's 2 to 4 if their need is met, and else 0 to 2.
+- A circle's total and the day's run from the sum of the lows to the sum of the highs, for the register as it stands. The letters' hearts are always within the forecast, and equal it once everyone has been asked.
+- Choosing a pairing on the Scales registers it and strikes out any lines in its way, and says beforehand who would be left alone. "As on paper" and "Let the swaps stand" replace a circle's lines with its pairs on paper, or with just its uncovered bonds. Each press takes effect whole or not at all, and leaves other circles' lines as they were.
+- The first closing always asks. It says that the seals will be final, and gives the forecast, how many bonds are still hidden, and anyone who'll be alone. A later closing asks only if someone will be alone.
+- When the present register falls short, "What would have been kindest?" takes the best register that's fewest lines away, struck out or added. It lists those changes, marks each that needs a hidden bond, and gives the hearts of everyone who would fare differently.
+- The letters are in ticket order, by their writer, with a witch before an animal. Each of the cast has their own sentence about living alone.
 
 ## The code
 
