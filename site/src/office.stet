@@ -64,7 +64,4 @@ pub fn start_day(chosen: DayNumber) -> ignorable Bool {
 
 pub fn call(who: Character) { @called = who }
 
-// The number on the ticket that `who` holds, counting from 1.
-pub fn ticket_of(who: Character) -> Int {
-  1 + (@queue.find_where(pair => pair.has(who)) else panic("they aren't in the queue"))
-}
+pub fn ticket_of(who: Character) -> Int { @day.ticket_of(who) }

@@ -85,6 +85,13 @@ pub fn Day.queue(self) -> List<Pair> {
   @witches().map(it => it.who.paired_with(it.on_paper))
 }
 
+// The number on the ticket that `who` holds, counting from 1.
+pub fn Day.ticket_of(self, who: Character) -> Int {
+  claim 1 <= result <= @queue().size and @queue()[result - 1].has(who)
+
+  1 + (@queue().find_where(pair => pair.has(who)) else panic("they aren't in the queue"))
+}
+
 // The pairs that have formed on the quiet.
 pub fn Day.secrets(self) -> List<Pair> {
   claim every pair: Pair { result.has(pair) == @is_secret(pair) }

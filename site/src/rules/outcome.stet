@@ -67,6 +67,19 @@ pub fn households(sitting: Sitting) -> List<Household> {
   homes
 }
 
+// The order in which the letters come: by their writer's ticket, with a witch before an animal.
+pub fn in_ticket_order(day: Day, homes: [Household]) -> List<Household> {
+  claim is_permutation(result, homes)
+  claim every at in 1..result.size {
+    spec (one, next) = (result[at - 1].writer, result[at].writer)
+
+    day.ticket_of(one) < day.ticket_of(next)
+      or (day.ticket_of(one) == day.ticket_of(next) and (one.kind == :witch or next.kind == :animal))
+  }
+
+  homes.sorted_by(home => (day.ticket_of(home.writer), home.writer.kind == :animal))
+}
+
 // An animal that doesn't write has a witch in the queue to write for it.
 proof fn has_a_writer(sitting: Sitting, who: Character) {
   require not writes(sitting.register, who)

@@ -12,10 +12,12 @@ import ../words/names { name }
 import ./report { Report }
 
 pub view Post() {
+  live homes = outcome.in_ticket_order(office.day, outcome.households(office.sitting))
+
   <main class="post">
     <Report/>
     <div class="letters">
-      for home in outcome.households(office.sitting) { <Letter home={home}/> }
+      for home in @homes { <Letter home={home}/> }
     </div>
     <Onward/>
   </main>

@@ -73,8 +73,8 @@ test "a perfect day earns all three seals" {
   tab.click("Leave them alone")
 
   expect hearts(tab) == [
-    "Hester: 2", "Griselda: 3", "Mudge: 3", "Bryony: 4", "Tansy: 4", "Dorcas: 1", "Quibble: 3",
-    "Isolde: 4", "Russet: 2", "Juniper: 3", "Zebedee: 1", "Winifred: 2",
+    "Hester: 2", "Winifred: 2", "Griselda: 3", "Mudge: 3", "Bryony: 4", "Tansy: 4", "Dorcas: 1",
+    "Quibble: 3", "Isolde: 4", "Russet: 2", "Juniper: 3", "Zebedee: 1",
   ]
   expect tab.count(css(".heart.full")) == 32
   expect tab.texts(css(".seals p")) == [
@@ -160,6 +160,23 @@ test "a letter is shown whole, from a pair or from someone alone" {
     "No hearth, chief. It’s back to the drain for me. I think of something funny, and turn round, and there’s nobody there.",
     "Yours wretchedly, Quibble",
   ]
+}
+
+test "the letters are in ticket order, with a witch before an animal" {
+  tab = open_office()
+  close_leaving_some_alone(tab)
+  expect tab.texts(css(".signature b")) == [
+    "Hester", "Winifred", "Griselda", "Russet", "Bryony", "Tansy", "Dorcas", "Quibble", "Isolde",
+    "Mudge", "Juniper", "Zebedee",
+  ]
+
+  // A new pair's letter goes by the witch's ticket, and Russet now writes after it.
+  tab.click("Turn back the year")
+  accuse(tab, "Mudge", :appetite, "Griselda")
+  tab.click("Register Griselda & Mudge")
+  close_leaving_some_alone(tab)
+  expect tab.texts(css(".signature b"))[..5]
+    == ["Hester", "Winifred", "Griselda", "Russet", "Bryony"]
 }
 
 test "each seal says whether it was awarded, and why" {
