@@ -162,13 +162,18 @@ test "a letter is shown whole, from a pair or from someone alone" {
   ]
 }
 
-test "the letters are in ticket order, with a witch before an animal" {
+test "the letters are in ticket order, and no two say the same of living alone" {
   tab = open_office()
   close_leaving_some_alone(tab)
   expect tab.texts(css(".signature b")) == [
     "Hester", "Winifred", "Griselda", "Russet", "Bryony", "Tansy", "Dorcas", "Quibble", "Isolde",
     "Mudge", "Juniper", "Zebedee",
   ]
+
+  // A letter's third paragraph ends with its sentence about living alone.
+  sentences =
+    tab.texts(css(".opening + p")).map(words => "{words.split_text(". ").list().last() else ""}")
+  expect Set.of(sentences).size == 12
 
   // A new pair's letter goes by the witch's ticket, and Russet now writes after it.
   tab.click("Turn back the year")

@@ -3,7 +3,6 @@ import ../rules/cast { Character }
 import ../rules/fortune { Hearts }
 import ../rules/outcome { Household }
 import ../rules/sitting { Sitting }
-import ../rules/traits { Temper }
 import ./names { name }
 import ./news
 
@@ -18,7 +17,7 @@ pub fn letter_from(home: Household, sitting: Sitting) -> Letter {
     tempers: if home.partner is some(partner) {
       together(who, partner)
     } else {
-      solitude(who.temper)
+      news.solitude(who)
     },
     farewell: farewell(fortune.hearts(who, home.partner)),
     postscript: home.partner.map(
@@ -74,13 +73,6 @@ fn together(who: Character, partner: Character) -> Text {
     (:rubs_along, :merry) => "{other} gets about half of my jokes, and we rub along."
     (:rubs_along, :aloof) => "We have a shelf each, and we rub along."
   }
-}
-
-table solitude(temper: Temper) -> Str {
-  :fiery  => "There’s nobody to quarrel with, which is restful and dull by turns."
-  :gentle => "I still set out two suppers. It’s silly of me."
-  :merry  => "I think of something funny, and turn round, and there’s nobody there."
-  :aloof  => "The quiet, I must say, has been magnificent."
 }
 
 table farewell(hearts: Hearts) -> Str {

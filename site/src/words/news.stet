@@ -1,4 +1,4 @@
-// Each writer's own news of the year, which depends on whether they got what they need.
+// Each writer's own news of the year: whether they got what they need, and how they bore being alone.
 import ../rules/cast { Character }
 
 pub fn with_need_met(who: Character, partner: Str) -> Text {
@@ -91,4 +91,33 @@ pub table on_their_own(who: Character) -> Str {
   :cat      => "I have no hearth. I have had to be pleasant on doorsteps."
   :goose    => "I have seized the village pond. It’s small, but it is water."
   :goat     => "I roam the common. It’s thin grazing, but there’s plenty of it."
+}
+
+// The fiery half miss a quarrel, the gentle miss someone to look after, the merry miss an audience,
+// and the aloof miss nothing.
+pub table solitude(who: Character) -> Str {
+  :agatha   => "I still set out two suppers, which is silly of me."
+  :bryony   => "I sing all the way there, but the eels never join in the chorus."
+  :cordelia => "I thunder at the empty chair, which at least has the sense not to answer back."
+  :dorcas   => "There’s nobody to quarrel with, which is restful and dull by turns."
+  :elspeth  => "I threw myself a birthday party, and had to be both ends of the conga."
+  :fenella  => "I come home at dawn and tiptoe upstairs, forgetting that there’s nobody to wake."
+  :griselda => "Nobody has said good morning to me since the thaw, and I am thriving on it."
+  :hester   => "Still, I have not once been interrupted, and that is a luxury."
+  :isolde   => "I keep the softest dreams aside, in case anyone should come who needs one."
+  :juniper  => "I’ve brewed a giggling syrup, and it’s no fun at all with nobody to pass the spoon to."
+  :keziah   => "I bawl at the gulls instead, which passes the time, though they’re poor at arguing."
+  :lavinia  => "Yet nobody joggles the telescope, and I find that distance suits me."
+  :toad     => "I keep to one side of it, so as to leave a place for someone."
+  :hedgehog => "I say sorry when I bump into things, just to have someone to be kind to."
+  :raven    => "I cry “Doom!” at my own reflection, but it’s heard that joke before."
+  :owl      => "One is at least spared conversation, for which one is deeply grateful."
+  :rat      => "I think of something funny, and turn round, and there’s nobody there."
+  :fox      => "Nobody tells me off, which I like, but I’ve only my own tail to snap at."
+  :adder    => "I was left entirely undisturbed, and can recommend it."
+  :hare     => "I keep starting games of tag, and I’m always It!"
+  :bat      => "I whisper good night every morning, and worry that the echo sounds lonely."
+  :cat      => "The quiet, I must say, has been magnificent."
+  :goose    => "I get my own way in everything, but it isn’t the same without a fight."
+  :goat     => "I lose my temper with a gatepost now, which does, though it never butts back."
 }

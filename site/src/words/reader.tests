@@ -11,7 +11,7 @@ import ./letters { Letter }
 import ./names { name }
 
 type Provision = met | unmet | alone
-type Company = suits | rubs_along | grates | alone
+type Company = suits | rubs_along | grates
 
 // For each writer, the words by which a reader can tell that their need was met, that their partner
 // didn't meet it, or that they were alone. Choose them again if a line is rewritten.
@@ -46,19 +46,43 @@ table temper_telltales(temper: Temper, company: Company) -> Str {
   :fiery  | :suits      => "waits it out"
   :fiery  | :rubs_along => "words about once a week"
   :fiery  | :grates     => "We fight about everything"
-  :fiery  | :alone      => "nobody to quarrel with"
   :gentle | :suits      => "does my shouting for me"
   :gentle | :rubs_along => "don’t always understand"
   :gentle | :grates     => "quietly hurt"
-  :gentle | :alone      => "two suppers"
   :merry  | :suits      => "the laughing"
   :merry  | :rubs_along => "half of my jokes"
   :merry  | :grates     => "haven’t been forgiven"
-  :merry  | :alone      => "there’s nobody there"
   :aloof  | :suits      => "very pleasant"
   :aloof  | :rubs_along => "a shelf each"
   :aloof  | :grates     => "begun to hide"
-  :aloof  | :alone      => "magnificent"
+}
+
+// For each writer, the words that tell how they bore being alone, and the temper that those show.
+table solitude_telltales(who: Character) -> (Str, Temper) {
+  :agatha   => ("two suppers", :gentle)
+  :bryony   => ("join in the chorus", :merry)
+  :cordelia => ("I thunder at", :fiery)
+  :dorcas   => ("nobody to quarrel with", :fiery)
+  :elspeth  => ("birthday party", :merry)
+  :fenella  => ("tiptoe upstairs", :gentle)
+  :griselda => ("thriving on it", :aloof)
+  :hester   => ("not once been interrupted", :aloof)
+  :isolde   => ("softest dreams aside", :gentle)
+  :juniper  => ("giggling syrup", :merry)
+  :keziah   => ("bawl at the gulls", :fiery)
+  :lavinia  => ("distance suits me", :aloof)
+  :toad     => ("leave a place for someone", :gentle)
+  :hedgehog => ("someone to be kind to", :gentle)
+  :raven    => ("heard that joke", :merry)
+  :owl      => ("spared conversation", :aloof)
+  :rat      => ("something funny", :merry)
+  :fox      => ("tail to snap at", :fiery)
+  :adder    => ("entirely undisturbed", :aloof)
+  :hare     => ("games of tag", :merry)
+  :bat      => ("whisper good night", :gentle)
+  :cat      => ("magnificent", :aloof)
+  :goose    => ("without a fight", :fiery)
+  :goat     => ("lose my temper", :fiery)
 }
 
 // These are in order, from no hearts to four.
@@ -93,6 +117,12 @@ fn tempers_told_by(words: Str) -> List<(Temper, Company)> {
   }
 
   told
+}
+
+fn solitudes_told_by(words: Str) -> List<(Character, Temper)> {
+  Character.all
+    .filter(who => words.contains(solitude_telltales(who).0))
+    .map(who => (who, solitude_telltales(who).1))
 }
 
 fn hearts_told_by(words: Str, telltales: [Text]) -> Int? {
@@ -149,6 +179,7 @@ test "every witch's letter is true to her need, the tempers and her hearts" {
       company = company_of(witch.temper, animal.temper)
       expect needs_told_by(sent.news) == [(witch, provision(witch, animal))]
       expect tempers_told_by(sent.tempers) == [(witch.temper, company)]
+      expect solitudes_told_by(sent.tempers).is_empty()
       expect sent.tempers.contains("We suit each other") == (company == :suits)
       expect sent.tempers.contains("we rub along") == (company == :rubs_along)
       expect hearts_told_by(sent.farewell, farewells) == hearts_with(witch, animal)
@@ -171,7 +202,8 @@ test "every letter from someone alone is true to their need, their temper and th
   for who in Character.all {
     sent = letter(who, if who.kind == :witch { :toad } else { :agatha }, false)
     expect needs_told_by(sent.news) == [(who, :alone)]
-    expect tempers_told_by(sent.tempers) == [(who.temper, :alone)]
+    expect solitudes_told_by(sent.tempers) == [(who, who.temper)]
+    expect tempers_told_by(sent.tempers).is_empty()
     expect hearts_told_by(sent.farewell, farewells) == hearts_alone(who)
     expect names_in(sent.news + sent.tempers).is_empty() and sent.postscript is none
   }
