@@ -4,6 +4,7 @@ import json { Json }
 import storage
 import ./rules/cast { Character }
 import ./rules/deal { DayNumber }
+import ./rules/forecast
 import ./rules/sitting as sittings { Move }
 
 // `starts` counts the days that have been started, so that every tab can tell when one starts over.
@@ -18,6 +19,7 @@ pub live number = @store.value.number
 pub live day = deal.deal(@number)
 pub live queue = @day.queue()
 pub live sitting = sittings.replay(@day, @store.value.moves)
+pub live days_forecast = forecast.for_the_day(@sitting)
 pub live first_closing = sittings.first_closing(@day, @store.value.moves)
 pub live has_closed_again = @store.value.moves.count(move => move == :close) > 1
 

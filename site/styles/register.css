@@ -38,6 +38,7 @@
 .book ol { padding: 0; list-style: none; }
 .book li { display: flex; align-items: center; justify-content: space-between; min-height: 1.6rem; margin: 0; border-block-end: 1px solid var(--rule); }
 .book .entry { color: #23408a; font-style: italic; }
+.book .forecast { margin-block-start: 0.4rem; font-size: 0.95rem; }
 .book .close { width: 100%; margin-block-start: 0.6rem; }
 .book .close:not(.primary) { background: var(--paper-dark); }
 .book .link { font-size: 0.85rem; }

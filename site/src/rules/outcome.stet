@@ -74,7 +74,8 @@ pub fn in_ticket_order(day: Day, homes: [Household]) -> List<Household> {
     spec (one, next) = (result[at - 1].writer, result[at].writer)
 
     day.ticket_of(one) < day.ticket_of(next)
-      or (day.ticket_of(one) == day.ticket_of(next) and (one.kind == :witch or next.kind == :animal))
+      or (day.ticket_of(one) == day.ticket_of(next)
+        and (one.kind == :witch or next.kind == :animal))
   }
 
   homes.sorted_by(home => (day.ticket_of(home.writer), home.writer.kind == :animal))

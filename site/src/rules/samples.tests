@@ -1,7 +1,9 @@
-// A small day, made by hand, for other tests to share.
+// A small day, made by hand, and some runs of moves, for other tests to share.
 import ./applicant { Applicant }
-import ./cast { Character }
+import ./cast { Character, Pair }
 import ./day { Day }
+import ./sitting { Challenge, Move }
+import ./traits { Topic }
 
 // Agatha and Bryony have traded the toad and the cat. Hester is faithful to her adder, though she
 // still has a habit of a goat that she once kept.
@@ -36,4 +38,21 @@ pub fn sample_applicants() -> Map<Character, Applicant> {
 
 pub fn sample_day() -> Day {
   Day.of(sample_applicants()) else panic("the sample isn't fair")
+}
+
+pub fn asking_about_home(people: [Character]) -> List<Move> {
+  people.map(who => Move.ask(who, :home))
+}
+
+pub fn stamping(pairs: [Pair]) -> List<Move> { pairs.map(pair => Move.stamp(pair)) }
+
+// Follows up one clue to each of these bonds.
+pub fn uncovering(day: Day, bonds: [Pair]) -> List<Move> {
+  bonds.flat_map(bond => {
+    informant = day.informant(bond)
+    who = informant.who
+    topic =
+      Topic.all.first_where(it => informant.clue(it) is not none) else panic("there's no clue")
+    [Move.ask(who, :habit(topic)), :challenge(Challenge { who, topic, suspect: informant.bonded })]
+  })
 }

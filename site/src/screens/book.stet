@@ -3,6 +3,7 @@ import icons { Icon }
 import widgets/dialog
 import ../office
 import ../rules/outcome
+import ../words/figures
 import ../words/names { name, pair_name }
 
 pub view Book() {
@@ -57,6 +58,7 @@ pub view Book() {
         </li>
       }
     </ol>
+    <p class="forecast">"The day’s forecast: " <b>{figures.hearts(office.days_forecast)}</b></p>
     <button class="close" class.primary={@left_out.is_empty()} on.click={@is_closing = true}>
       <Icon name={icons.mail}/>
       "Close the office"

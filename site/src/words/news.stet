@@ -1,4 +1,5 @@
-// Each writer's own news of the year: whether they got what they need, and how they bore being alone.
+// Each writer's own news of the year: whether they got what they need, and how they bore being
+// alone.
 import ../rules/cast { Character }
 
 pub fn with_need_met(who: Character, partner: Str) -> Text {
