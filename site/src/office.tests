@@ -231,12 +231,15 @@ test "a tab that's still showing yesterday's letters doesn't wipe today's notes"
 }
 
 test "a tab that missed a striking out doesn't leave that pair alone with no warning" {
-  stamps = deal.deal(1).queue().map(pair => Move.stamp(pair))
-  tab = open_saved(json.encode(Saved { moves: stamps }))
-  elsewhere = Saved { moves: stamps + [:strike(Pair { witch: :hester, animal: :goose })] }
+  is_first_closing = each(true, false)
+  var moves = deal.deal(1).queue().map(pair => Move.stamp(pair))
+  if not is_first_closing { moves.extend([:close, :reopen]) }
+  tab = open_saved(json.encode(Saved { moves }))
+  elsewhere = Saved { moves: moves + [:strike(Pair { witch: :hester, animal: :goose })] }
   tab.store(:local, "registry", json.encode(elsewhere), is_heard: false)
 
   tab.click("Close the office")
+  if is_first_closing { tab.click("Close it") }
   expect tab.count(css(".letter")) == 0 and tab.texts(css(".entry")).size == 5
   tab.click("Close the office")
   expect tab.has_text(css("dialog"), "alone: Hester, Winifred.")

@@ -5,6 +5,7 @@ import test_tabs { BrowserTab, css, wait }
 import ./office { Saved }
 import ./rules/cast { Pair }
 import ./rules/deal
+import ./rules/samples
 import ./rules/sitting { Challenge, Move }
 import ./screens/clerk { open_saved }
 
@@ -22,7 +23,8 @@ const morning: List<Move> = [
 
 fn game_for(scene: Scene) -> Saved {
   match scene {
-    :full_register => Saved { moves: deal.deal(1).queue().map(pair => Move.stamp(pair)) }
+    // After the first closing, a full register is closed with no question.
+    :full_register => Saved { moves: samples.stamping(deal.deal(1).queue()) + [:close, :reopen] }
     :letters => Saved { moves: morning + [:close] }
     else => Saved { moves: morning }
   }

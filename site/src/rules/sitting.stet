@@ -86,6 +86,14 @@ pub fn Sitting.confessed_pair(self, who: Character) -> Pair? {
   if @uncovered.has(pair) { pair } else { none }
 }
 
+pub fn Sitting.hidden_bonds(self) -> List<Pair> {
+  claim every pair: Pair {
+    result.has(pair) == (@day.is_secret(pair) and not @uncovered.has(pair))
+  }
+
+  @day.secrets().filter(pair => not @uncovered.has(pair))
+}
+
 // A challenge needs a habit that the clerk has noted, and a secret that may still be kept.
 pub fn Sitting.can_challenge(self, who: Character, topic: Topic) -> Bool {
   spec is_noted = @asked.has((who, :habit(topic)))

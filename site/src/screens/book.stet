@@ -12,20 +12,24 @@ pub view Book() {
   live left_out = outcome.households(office.sitting)
     .filter(home => home.partner is none)
     .map(home => name(home.writer))
+  live is_final = office.first_closing is none
+  live warning = warning_for(@is_final, @left_out)
 
   // Unlike an action, a task stops when its view goes. So an answer can't close a day that another
   // tab has started since the question was asked.
   task close_office {
     run while @is_closing
 
-    // Another tab may strike someone out while the question is open, and then it's asked again.
-    var warned_of = List<Text>()
-    while not @left_out.all(who => warned_of.has(who)) {
+    // Another tab may play while the question is open. It's asked again if someone else has been
+    // left out, or at the first closing, if anything that it said has changed.
+    var warned_of = List<Text>(), told = ""
+    while not @left_out.all(who => warned_of.has(who)) or (@is_final and told != @warning) {
       warned_of = @left_out
+      told = @warning
       is_agreed = await dialog.confirm(
         "Close the office?",
-        detail: "These aren’t in the register, and will each spend the year alone: {warned_of.join(", ")}.",
-        accept: "Leave them alone",
+        detail: told,
+        accept: if warned_of.is_empty() { "Close it" } else { "Leave them alone" },
         decline: "Not yet",
       )
       if not is_agreed {
@@ -64,4 +68,23 @@ pub view Book() {
       "Close the office"
     </button>
   </section>
+}
+
+fn warning_for(is_final: Bool, left_out: [Text]) -> Text {
+  var sentences = List<Text>()
+  if is_final {
+    hidden = office.sitting.hidden_bonds().size.with_noun("bond is", "bonds are")
+    sentences.push("The seals will be final, even if you turn back the year.")
+    sentences.push(
+      "The forecast is {figures.hearts(office.days_forecast)}, and {hidden} still hidden."
+    )
+  }
+
+  if not left_out.is_empty() {
+    sentences.push(
+      "These aren’t in the register, and will each spend the year alone: {left_out.join(", ")}."
+    )
+  }
+
+  sentences.join(" ")
 }

@@ -1,5 +1,7 @@
-import test_tabs { BrowserTab, css }
-import ./clerk { open_office }
+import test_tabs { BrowserTab, css, open_tab }
+import ../rules/deal
+import ../rules/samples { asking_about_home, stamping, uncovering }
+import ./clerk { choose_day, open_after, open_office, uncover }
 
 with test_tabs
 
@@ -14,4 +16,70 @@ test "the register gives the day's forecast" {
   expect forecast_at_desk(tab) == "0 to 36 hearts"
   tab.click("Winifred: How is home?")
   expect forecast_at_desk(tab) == "2 to 32 hearts"
+}
+
+fn question(tab: BrowserTab) -> Text { tab.texts(css("dialog p")).join("") }
+
+const finality = "The seals will be final, even if you turn back the year."
+
+fn open_with_all_on_paper() -> BrowserTab { open_after(1, stamping(deal.deal(1).queue())) }
+
+test "the first closing asks even with a full register, and declining changes nothing" {
+  tab = open_with_all_on_paper()
+  (saved, screen) = (tab.stored(:local, "registry"), tab.screen())
+  tab.click("Close the office")
+  expect question(tab) == "{finality} The forecast is 0 to 48 hearts, and 4 bonds are still hidden."
+  tab.click("Not yet")
+  expect tab.stored(:local, "registry") == saved and tab.screen() == screen
+
+  tab.click("Close the office")
+  tab.click("Close it")
+  expect tab.texts(css(".seals p"))[2] == "24 hearts, of a possible 32."
+}
+
+test "the first closing counts the hidden bonds, and names anyone who'll be alone" {
+  day = deal.deal(1)
+  (found, hidden) = each((3, "1 bond is"), (4, "0 bonds are"))
+  research = asking_about_home(day.applicants.keys()) + uncovering(day, day.secrets()[..found])
+  tab = open_after(1, research + stamping(day.queue()[1..]))
+  tab.click("Close the office")
+  expect question(tab)
+    == "{finality} The forecast is 26 hearts, and {hidden} still hidden. These aren’t in the register, and will each spend the year alone: Hester, Winifred."
+}
+
+test "a later closing asks only about leaving someone alone, until the day is started over" {
+  tab = open_with_all_on_paper()
+  tab.click("Close the office")
+  tab.click("Close it")
+  tab.click("Turn back the year")
+  expect forecast_at_desk(tab) == "0 to 48 hearts"
+  tab.click("Close the office")
+  expect tab.count(css("dialog")) == 0 and tab.count(css(".letter")) == 6
+
+  tab.click("Turn back the year")
+  tab.click("Strike out Hester & Winifred")
+  tab.click("Close the office")
+  expect question(tab)
+    == "These aren’t in the register, and will each spend the year alone: Hester, Winifred."
+
+  tab.click("Not yet")
+  choose_day(tab, 1)
+  tab.click("Close the office")
+  expect question(tab).starts_with(finality)
+}
+
+test "the seals aren't made final on figures that another tab has changed" {
+  (first, second) = (open_with_all_on_paper(), open_tab("/"))
+  first.click("Close the office")
+  (is_asking, figures) = each((true, "0 to 46 hearts, and 4"), (false, "0 to 48 hearts, and 3"))
+  if is_asking {
+    second.click("Hester: How is home?")
+  } else {
+    uncover(second, "Winifred", "Bryony")
+  }
+
+  first.click("Close it")
+  expect question(first) == "{finality} The forecast is {figures} bonds are still hidden."
+  first.click("Close it")
+  expect first.count(css(".letter")) == 6
 }

@@ -1,5 +1,9 @@
 // Steps that the page tests share.
+import json
 import test_tabs { BrowserTab, css, open_blank_tab, open_tab }
+import ../office { Saved }
+import ../rules/deal { DayNumber }
+import ../rules/sitting { Move }
 import ../rules/traits { Topic }
 
 pub fn open_office() -> BrowserTab {
@@ -14,6 +18,10 @@ pub fn open_saved(saved: Str) -> BrowserTab {
   tab.store(:local, "registry", saved)
   tab.visit("/")
   tab
+}
+
+pub fn open_after(number: DayNumber, moves: [Move]) -> BrowserTab {
+  open_saved(json.encode(Saved { number, moves, starts: 1 }))
 }
 
 pub fn choose_day(tab: BrowserTab, number: Int) {

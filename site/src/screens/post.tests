@@ -95,6 +95,7 @@ test "a clerk who stamps whatever the papers say learns of the swaps by post" {
   tab.click("Back to the desk")
   register_as_on_paper(tab, tab.texts(css(".ticket-names")).map(pair => pair[..]))
   tab.click("Close the office")
+  tab.click("Close it")
 
   expect tab.count(css(".letter")) == 6 and tab.count(css(".earned")) == 0
   expect tab.texts(css(".seals p"))

@@ -25,7 +25,7 @@ pub view Report() {
 }
 
 view Missed() {
-  live missed = office.day.secrets().filter(pair => not office.sitting.uncovered.has(pair))
+  live missed = office.sitting.hidden_bonds()
 
   if not @missed.is_empty() {
     <details class="missed">
