@@ -68,3 +68,6 @@ pub fn Pair.has(self, who: Character) -> Bool {
 
   @witch == who or @animal == who
 }
+
+// Two pairs that share a half can't both be registered.
+pub fn Pair.overlaps(self, other: Pair) -> Bool { @witch == other.witch or @animal == other.animal }
