@@ -5,6 +5,7 @@
 @import "./styles/desk.css";
 @import "./styles/register.css";
 @import "./styles/dialogs.css";
+@import "./styles/scales.css";
 @import "./styles/post.css";
 @import "./styles/welcome.css";
 

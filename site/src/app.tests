@@ -116,7 +116,9 @@ test "a day with three digits fits a phone" {
 
 // The desk and the dialogs cut off what's too wide for them, without making the page any wider.
 fn is_too_wide(tab: BrowserTab) -> Bool {
-  tab.overflows_horizontally(css("html, .masthead, .half, .question, .report, .letter, dialog"))
+  tab.overflows_horizontally(
+    css("html, .masthead, .half, .question, .report, .letter, dialog, .circles")
+  )
 }
 
 test "nothing is too wide for its place, on any screen at any common width" {
@@ -133,7 +135,7 @@ test "nothing is too wide for its place, on any screen at any common width" {
     expect not is_too_wide(tab)
   }
 
-  for button in ["Casebook", "Handbook", "Day {number}", "Close the office"] {
+  for button in ["Scales", "Casebook", "Handbook", "Day {number}", "Close the office"] {
     tab.click(button)
     expect not is_too_wide(tab)
     tab.press("escape")

@@ -26,10 +26,11 @@ h1, h2, h3 { letter-spacing: 0; }
 :is(.masthead, .onward, .next) button:not(.primary) { background: var(--wall); color: var(--moonlight); }
 :is(.masthead, .onward, .next) button:not(.primary):hover { background: #4d3c68; }
 
-/* A phone has no room for margins, or for icons on these three buttons. */
+/* A phone has no room for margins, or for icons on these buttons. */
 @media (max-width: 26rem) {
   .office { padding-inline: 0.4rem; }
   .masthead nav svg { display: none; }
+  .masthead nav button { padding-inline: 0.4rem; font-size: 0.9rem; }
 }
 
 .paper {

@@ -36,3 +36,9 @@ pub fn full_name(who: Character) -> Text { "{names(who).0} {names(who).1}" }
 pub fn pair_name(pair: Pair) -> Text { "{name(pair.witch)} & {name(pair.animal)}" }
 
 pub fn gifts(who: Character) -> Text { "{who.gifts[0].label} and {who.gifts[1].label}" }
+
+// Joins words as in "2, 5 and 6".
+pub fn listed(words: [Text]) -> Text {
+  if words.size < 2 { return words.join("") }
+  "{words[..words.size - 1].join(", ")} and {words[words.size - 1]}"
+}

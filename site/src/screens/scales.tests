@@ -1,0 +1,84 @@
+import test_tabs { BrowserTab, css, open_tab }
+import ../rules/deal
+import ../rules/samples { asking_about_home, stamping, uncovering }
+import ./clerk { choose_day, open_after, open_office }
+
+with test_tabs
+
+fn days_forecast(tab: BrowserTab) -> Text { tab.texts(css(".scales .forecast b")).join("") }
+
+fn shares(tab: BrowserTab, pair: Str) -> List<Text> {
+  tab.texts(css(".option[aria-label='{pair}'] .share"))
+}
+
+// Presses a button at the desk, and comes back to the Scales.
+fn at_the_desk(tab: BrowserTab, button: Str) {
+  tab.click("Put them away")
+  tab.click(button)
+  tab.click("Scales")
+}
+
+test "the forecasts narrow as each half is asked about home" {
+  tab = open_office()
+  tab.click("Scales")
+  expect tab.texts(css(".circle h3")) == List.filled_by(6, at => "Ticket {at + 1}")
+  expect days_forecast(tab) == "0 to 36 hearts"
+
+  at_the_desk(tab, "Register Hester & Winifred")
+  expect days_forecast(tab) == "0 to 38 hearts"
+
+  at_the_desk(tab, "Hester: How is home?")
+  expect shares(tab, "Hester & Winifred") == ["Hester 0 to 2", "Winifred 0 to 4"]
+  expect tab.texts(css(".seat"))[..3]
+    == ["Hester if alone: 2", "Winifred if alone: 0 to 3", "Griselda is alone: 0 to 3"]
+  expect days_forecast(tab) == "0 to 36 hearts"
+
+  at_the_desk(tab, "Winifred: How is home?")
+  expect shares(tab, "Hester & Winifred") == ["Hester 1", "Winifred 1"]
+  expect tab.texts(css(".seat"))[..2] == ["Hester if alone: 2", "Winifred if alone: 2"]
+  expect tab.texts(css(".total"))[..2] == ["2 hearts", "0 to 6 hearts"]
+  expect days_forecast(tab) == "2 to 32 hearts"
+}
+
+const griselda_and_mudge = Pair { witch: :griselda, animal: :toad }
+
+fn open_with_one_bond() -> BrowserTab {
+  moves = stamping([Pair { witch: :dorcas, animal: :rat }])
+    + uncovering(deal.deal(1), [griselda_and_mudge])
+    + asking_about_home([:griselda, :fox, :isolde, :toad])
+
+  tab = open_after(1, moves)
+  tab.click("Scales")
+  tab
+}
+
+test "an uncovered bond joins two tickets, and the bond that's still hidden isn't drawn" {
+  tab = open_with_one_bond()
+  expect tab.texts(css(".circle h3"))
+    == ["Ticket 1", "Tickets 2 and 5", "Ticket 3", "Ticket 4", "Ticket 6"]
+  expect tab.texts(css("[aria-label='Tickets 2 and 5'] .option p:is(.kind, .share)")) == [
+    "On paper, ticket 2", "Griselda 3", "Russet 1", "On paper, ticket 5", "Isolde 0", "Mudge 2",
+    "Uncovered bond", "Griselda 3", "Mudge 3",
+  ]
+
+  expect tab.count(css(".ring .on-paper")) == 6 and tab.count(css(".ring .uncovered")) == 1
+  expect tab.count(css("[data-pair='Griselda & Mudge'] .uncovered")) == 1
+  expect tab.count(css(".ring .registered")) == 1
+  expect tab.count(css("[data-pair='Dorcas & Quibble'] .registered")) == 1
+  expect tab.texts(css(".seat:not(.alone) b")) == ["Dorcas", "Quibble"]
+}
+
+test "the Scales are put away when another tab closes the office, or starts a day" {
+  (first, second) = (open_with_one_bond(), open_tab("/"))
+  expect first.count(css(".scales")) == 1
+  if each(true, false) {
+    second.click("Close the office")
+    second.click("Leave them alone")
+    expect not first.is_visible("Scales") and first.count(css(".scales")) == 0
+    second.click("Turn back the year")
+  } else {
+    choose_day(second, 1)
+  }
+
+  expect first.is_visible("Scales") and first.count(css(".scales")) == 0
+}
