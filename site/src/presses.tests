@@ -11,7 +11,7 @@ import ./screens/clerk { open_saved }
 
 with test_tabs
 
-type Scene = desk | full_register | closing | challenging | calendar | letters
+type Scene = desk | full_register | closing | challenging | calendar | scales | letters
 
 // The clerk has a confession, a habit that can still be challenged, and a line in the register.
 const morning: List<Move> = [
@@ -25,6 +25,8 @@ fn game_for(scene: Scene) -> Saved {
   match scene {
     // After the first closing, a full register is closed with no question.
     :full_register => Saved { moves: samples.stamping(deal.deal(1).queue()) + [:close, :reopen] }
+    // Here a press may both strike out and stamp.
+    :scales => Saved { moves: morning + samples.stamping(deal.deal(1).queue()[..3]) }
     :letters => Saved { moves: morning + [:close] }
     else => Saved { moves: morning }
   }
@@ -35,6 +37,7 @@ fn set_up(tab: BrowserTab, scene: Scene) {
   tab.reload()
   match scene {
     :closing => tab.click("Close the office")
+    :scales => tab.click("Scales")
     :challenging => {
       tab.click("Challenge Hester’s appetite")
       tab.click(css(".suspects b", text: "Tansy"))
@@ -77,7 +80,7 @@ test "no press in a tab that has missed a save changes the game that it hasn't s
 // The other scenes are left out, since there the clerk has chosen a day or finished this one.
 test "two presses of Enter, on any control, lose nothing of a day that's under way" {
   set_time_limit(120s)
-  scene = each(Scene.desk, Scene.closing, Scene.challenging)
+  scene = each(Scene.desk, Scene.closing, Scene.challenging, Scene.scales)
 
   at_each_control(scene, tab => {
     for _ in 0..2 {

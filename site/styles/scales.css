@@ -41,12 +41,17 @@
 .seat.alone small { color: #23408a; font-weight: 700; }
 .figure-of-hearts { white-space: nowrap; }
 
-/* The pairings. */
+/* The pairings, and the buttons that change the register. */
+.presets { display: flex; flex-wrap: wrap; justify-content: center; gap: 0.4rem; margin-block: 0.2rem; }
+.presets button, .choose { padding-inline: 0.6rem; background: #4a3865; color: #fff7e4; font-size: 0.92rem; }
+:is(.presets button, .choose):hover { background: #604a82; }
+
 .options { display: grid; grid-template-columns: repeat(auto-fill, minmax(min(16.5rem, 100%), 1fr)); gap: 0.4rem; }
 
 .option {
   display: grid;
   grid-template-columns: minmax(0, 1fr) 6.6rem;
+  grid-template-rows: repeat(3, auto) minmax(1.5rem, auto);
   gap: 0 0.4rem;
   align-content: start;
   align-items: center;
@@ -60,7 +65,10 @@
 .option p { grid-column: 1; }
 .option .kind { color: var(--faded-ink); font-size: 0.85rem; font-style: italic; }
 .share::after { content: " \2665\FE0E" / ""; color: var(--wax); }
-.option .stamp { grid-area: 2 / 2 / span 2; padding: 0; font-size: 0.72rem; letter-spacing: 0.06em; text-align: center; }
+.option .cost { grid-area: 4 / 1 / auto / -1; color: var(--wax); font-size: 0.85rem; }
+.option .link { grid-area: 4 / 2; justify-self: center; min-height: 1.5rem; font-size: 0.85rem; }
+.option :is(.choose, .stamp) { grid-area: 1 / 2 / span 3; }
+.option .stamp { padding: 0; font-size: 0.72rem; letter-spacing: 0.06em; text-align: center; }
 
 @media (max-width: 44rem) {
   .scales { padding: 0.7rem 0.5rem; }

@@ -1,6 +1,7 @@
 // The Scales, on which the clerk weighs the register, a circle at a time.
 import widgets/dialog
 import ../office
+import ../rules/amendments
 import ../rules/cast { Character, Pair }
 import ../rules/circles { Circle }
 import ../rules/forecast
@@ -36,7 +37,27 @@ view Pan(circle: Circle) {
       <h3 class="eyebrow">{@title}</h3>
       <b class="total">{figures.hearts(forecast.total(office.sitting, circle.people()))}</b>
     </header>
-    <Ring circle={circle}/>
+    <div class="drawing">
+      <Ring circle={circle}/>
+      if circle.tickets.size > 1 {
+        <div class="presets">
+          <button
+            aria-label="As on paper: {@title}"
+            on.click={office.play_all(amendments.as_on_paper(office.sitting.register, circle))}
+          >
+            "As on paper"
+          </button>
+          <button
+            aria-label="Let the swaps stand: {@title}"
+            on.click={office.play_all(
+              amendments.letting_swaps_stand(office.sitting.register, circle)
+            )}
+          >
+            "Let the swaps stand"
+          </button>
+        </div>
+      }
+    </div>
     <ul class="options">
       for pair in circle.pairings() key pair_name(pair) { <Option pair={pair}/> }
     </ul>
@@ -45,6 +66,7 @@ view Pan(circle: Circle) {
 
 view Option(pair: Pair) {
   live is_old = office.day.is_on_paper(pair)
+  live left_alone = amendments.left_alone_by(office.sitting.register, pair).map(name)
 
   <li class="option" class.new={not @is_old} aria-label={pair_name(pair)} tabindex="-1">
     <p class="kind">
@@ -52,7 +74,29 @@ view Option(pair: Pair) {
     </p>
     <Share who={pair.witch} partner={pair.animal}/>
     <Share who={pair.animal} partner={pair.witch}/>
-    if office.sitting.register.pairs.has(pair) { <span class="stamp">"Registered"</span> }
+    // These two buttons are in different places, so that a double click can't press both.
+    if office.sitting.register.pairs.has(pair) {
+      <span class="stamp">"Registered"</span>
+      <button
+        class="link"
+        aria-label="Strike out {pair_name(pair)}"
+        on.click={office.play(:strike(pair))}
+      >
+        "Strike out"
+      </button>
+    } else {
+      <p class="cost" id="cost-{pair.witch.name}-{pair.animal.name}">
+        if not @left_alone.is_empty() { "Would leave {names.listed(@left_alone)} alone." }
+      </p>
+      <button
+        class="choose"
+        aria-label="Choose {pair_name(pair)}"
+        aria-describedby="cost-{pair.witch.name}-{pair.animal.name}"
+        on.click={office.play_all(amendments.choosing(office.sitting.register, pair))}
+      >
+        "Choose"
+      </button>
+    }
   </li>
 }
 

@@ -1,7 +1,8 @@
 import test_tabs { BrowserTab, css, open_tab }
+import ../rules/cast { Pair }
 import ../rules/deal
 import ../rules/samples { asking_about_home, stamping, uncovering }
-import ./clerk { choose_day, open_after, open_office }
+import ./clerk { accuse, choose_day, open_after, open_office }
 
 with test_tabs
 
@@ -81,4 +82,87 @@ test "the Scales are put away when another tab closes the office, or starts a da
   }
 
   expect first.is_visible("Scales") and first.count(css(".scales")) == 0
+}
+
+fn register(tab: BrowserTab) -> List<Text> {
+  tab.texts(css(".book .entry")).map(line => line.replace(" (new)", ""))
+}
+
+test "a circle can be set as on paper, or to just the swaps that have been uncovered" {
+  tab = open_with_one_bond()
+  expect tab.count(css(".presets")) == 1 and not tab.is_visible("Choose Isolde & Russet")
+  tab.click("As on paper: Tickets 2 and 5")
+  expect tab.texts(css(".total"))[1] == "6 hearts"
+  expect register(tab) == ["Dorcas & Quibble", "Griselda & Russet", "Isolde & Mudge"]
+
+  tab.click("Let the swaps stand: Tickets 2 and 5")
+  expect tab.texts(css(".total"))[1] == "8 hearts"
+  expect register(tab) == ["Dorcas & Quibble", "Griselda & Mudge"]
+  expect tab.texts(css("[aria-label='Tickets 2 and 5'] .alone b")) == ["Russet", "Isolde"]
+
+  tab.click("Put them away")
+  accuse(tab, "Isolde", :fear, "Russet")
+  tab.click("Scales")
+  expect tab.is_visible("Choose Isolde & Russet")
+  tab.click("Let the swaps stand: Tickets 2 and 5")
+  expect tab.texts(css(".total"))[1] == "12 hearts"
+  expect register(tab) == ["Dorcas & Quibble", "Griselda & Mudge", "Isolde & Russet"]
+}
+
+// Every bond is uncovered, everyone has been asked about home, and the register is as on paper.
+fn open_knowing_all(number: deal.DayNumber) -> BrowserTab {
+  day = deal.deal(number)
+  research = uncovering(day, day.secrets()) + asking_about_home(day.applicants.keys())
+  tab = open_after(number, research + stamping(day.queue()))
+  tab.click("Scales")
+  tab
+}
+
+test "choosing a pairing strikes out the lines in its way, and the letters are as forecast" {
+  tab = open_knowing_all(1)
+  expect days_forecast(tab) == "24 hearts"
+  expect tab.texts(css("[aria-label='Bryony & Winifred'].option .cost"))
+    == ["Would leave Hester and Tansy alone."]
+
+  tab.click("Choose Bryony & Winifred")
+  expect register(tab) == [
+    "Griselda & Russet", "Dorcas & Quibble", "Isolde & Mudge", "Juniper & Zebedee",
+    "Bryony & Winifred",
+  ]
+  expect days_forecast(tab) == "23 hearts"
+  tab.reload()
+  tab.click("Scales")
+  expect days_forecast(tab) == "23 hearts"
+
+  forecasts = tab.texts(css(".option:has(.stamp) .share, .seat.alone"))
+    .map(words => words.replace(" is alone:", "").replace(" ", ": ") + " of 4 hearts")
+  tab.click("Put them away")
+  tab.click("Close the office")
+  tab.click("Leave them alone")
+  expect tab.count(css(".heart.full")) == 23
+  expect tab.texts(css("figcaption")).sorted() == forecasts.sorted()
+}
+
+test "a registered pairing can be struck out on the Scales" {
+  tab = open_knowing_all(1)
+  tab.click(css(".scales [aria-label='Strike out Hester & Winifred']"))
+  expect register(tab).size == 5 and days_forecast(tab) == "26 hearts"
+  expect tab.texts(css("[aria-label='Tickets 1 and 3'] .cost"))
+    == ["", "Would leave Bryony alone.", "Would leave Tansy alone."]
+}
+
+test "two tabs take turns on the Scales, and each sees the other's press whole" {
+  (first, second) = (open_knowing_all(1), open_tab("/"))
+  second.click("Scales")
+  always(
+    () => register(second).size == 6,
+    () => first.click("Let the swaps stand: Tickets 2 and 5"),
+  )
+  second.click("Choose Hester & Tansy")
+  first.click("Choose Griselda & Russet")
+
+  lines: List<Text> = [
+    "Dorcas & Quibble", "Juniper & Zebedee", "Hester & Tansy", "Griselda & Russet",
+  ]
+  expect register(first) == lines and register(second) == lines
 }

@@ -1,0 +1,54 @@
+import ./deal
+import ./samples { uncovering }
+import ./sitting { Sitting, replay }
+
+fn lines_after(start: Sitting, moves: [Move]) -> List<Pair> {
+  var sitting = copy start
+  for move in moves { sitting.play(move) }
+  sitting.register.pairs
+}
+
+fn sorted(pairs: [Pair]) -> List<Pair> { pairs.sorted_by(pair => Int(pair.witch)) }
+
+fn is_in(pairs: [Pair], who: Character) -> Bool { pairs.any(pair => pair.has(who)) }
+
+// Every register that these pairings could make, with some or all of the bonds uncovered.
+fn all_sittings(number: deal.DayNumber, hidden: Int) -> List<Sitting> {
+  day = deal.deal(number)
+  found = day.secrets()[hidden..]
+  var sittings: List<Sitting> = [replay(day, uncovering(day, found))]
+  for pair in day.queue() + found {
+    sittings.append(sittings.filter(it => it.can_stamp(pair)).map(it => it.after(:stamp(pair))))
+  }
+
+  sittings
+}
+
+// These six days have one each of the dealer's shapes of queue.
+test "from any register, each press does what it says, and leaves every other line in its place" {
+  set_time_limit(120s)
+  for start in all_sittings(each(1..=6), each(0, 2)) {
+    before = start.register.pairs
+    for circle in circles.of(start) {
+      others = before.filter(line => not circle.pairings().has(line))
+      presses = [
+        (as_on_paper(start.register, circle), circle.tickets),
+        (letting_swaps_stand(start.register, circle), circle.bonds),
+      ]
+
+      for (moves, wanted) in presses {
+        after = lines_after(start, moves)
+        expect sorted(after) == sorted(others + wanted)
+        expect after.filter(line => others.has(line)) == others
+      }
+
+      for pair in circle.pairings() {
+        after = lines_after(start, choosing(start.register, pair))
+        spared = before.filter(line => not line.has(pair.witch) and not line.has(pair.animal))
+        expect after == if before.has(pair) { before } else { spared + [pair] }
+        expect left_alone_by(start.register, pair)
+          == Character.all.filter(who => is_in(before, who) and not is_in(after, who))
+      }
+    }
+  }
+}
