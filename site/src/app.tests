@@ -67,6 +67,18 @@ test "the handbook gives the hearts that the rules are proved to give" {
   expect tab.has_text(css("dialog"), "Alone: one heart if their need can be had anyway")
 }
 
+test "the handbook explains the Scales, with the figures that they're proved to give" {
+  tab = open_office()
+  tab.click("Handbook")
+  expect tab.texts(css(".weighing b")) == ["Circles:", "Forecasts:", "Totals:", "Changes:"]
+  for figures in [
+    "0 to 4 hearts with a partner, and 0 to 3 alone",
+    "2 to 4 if their need is met, and else 0 to 2",
+  ] {
+    expect tab.has_text(css(".weighing"), figures)
+  }
+}
+
 test "the Registrar's note and the handbook say which challenges bring a confession" {
   tab = open_tab("/")
   expect tab.texts(css(".memo li"))[..2] == [

@@ -8,6 +8,7 @@ pub view Handbook(on.close) {
     <h2 tabindex="-1" autofocus>"The clerk’s handbook"</h2>
     <Detecting/>
     <Deciding/>
+    <Weighing/>
     <footer><button on.click={on.close()}>"Put it away"</button></footer>
   </dialog.Dialog>
 }
@@ -60,6 +61,33 @@ view Deciding() {
           "{fortune.solitude_hearts(temper).with_noun("heart", "hearts")} alone."
         </li>
       }
+    </ul>
+  </section>
+}
+
+view Weighing() {
+  <section class="weighing">
+    <h3 class="eyebrow">"The Scales"</h3>
+    <p>
+      "Consult them while the office is open. They know only what you’ve found out, and leave the choosing to you. The seals are final at the first closing, so weigh the register before then."
+    </p>
+    <ul>
+      <li>
+        <b>"Circles:"</b>
+        " tickets that uncovered bonds link together form a circle, and any other ticket is one by itself. Lines show which pairings are on paper, uncovered and registered."
+      </li>
+      <li>
+        <b>"Forecasts:"</b>
+        " only “How is home?” informs them. Someone you haven’t asked has 0 to 4 hearts with a partner, and 0 to 3 alone. Someone you have asked has an exact figure alone, and with a partner you’ve asked too. With one you haven’t, it’s 2 to 4 if their need is met, and else 0 to 2."
+      </li>
+      <li>
+        <b>"Totals:"</b>
+        " each circle and the day have one, for the register as it stands. It runs from the sum of the lows to the sum of the highs."
+      </li>
+      <li>
+        <b>"Changes:"</b>
+        " choosing a pairing registers it, and strikes out any lines in its way. “As on paper” replaces a circle’s lines with its pairs on paper, and “Let the swaps stand” with just its uncovered bonds."
+      </li>
     </ul>
   </section>
 }
