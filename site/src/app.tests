@@ -156,6 +156,7 @@ test "nothing is too wide for its place, on any screen at any common width" {
   tab.click("Close the office")
   tab.click("Leave them alone")
   tab.click("What did I miss?")
+  tab.click("What would have been kindest?")
   expect not is_too_wide(tab)
 }
 

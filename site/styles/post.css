@@ -9,9 +9,13 @@
 
 .revised { font-style: italic; text-align: center; }
 
-.missed { border: 0; text-align: center; }
-.missed summary { justify-content: center; gap: 0.5rem; width: fit-content; margin-inline: auto; color: var(--brass); cursor: pointer; }
+.missed, .kindest { border: 0; text-align: center; }
+:is(.missed, .kindest) summary { justify-content: center; gap: 0.5rem; width: fit-content; margin-inline: auto; color: var(--brass); cursor: pointer; }
 .missed ul { display: grid; gap: 0.3rem; padding: 0.3rem 0 0; list-style: none; }
+.kindest .paper { text-align: start; }
+.kindest ul { margin-block: 0.2rem 0.5rem; padding: 0; list-style: none; }
+.kindest li { margin: 0; }
+.kindest em { color: var(--wax); }
 
 .wax {
   display: grid;

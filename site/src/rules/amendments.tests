@@ -1,5 +1,5 @@
 import ./deal
-import ./samples { uncovering }
+import ./samples { all_endings, uncovering }
 import ./sitting { Sitting, replay }
 
 fn lines_after(start: Sitting, moves: [Move]) -> List<Pair> {
@@ -16,12 +16,7 @@ fn is_in(pairs: [Pair], who: Character) -> Bool { pairs.any(pair => pair.has(who
 fn all_sittings(number: deal.DayNumber, hidden: Int) -> List<Sitting> {
   day = deal.deal(number)
   found = day.secrets()[hidden..]
-  var sittings: List<Sitting> = [replay(day, uncovering(day, found))]
-  for pair in day.queue() + found {
-    sittings.append(sittings.filter(it => it.can_stamp(pair)).map(it => it.after(:stamp(pair))))
-  }
-
-  sittings
+  all_endings(replay(day, uncovering(day, found)), day.queue() + found)
 }
 
 // These six days have one each of the dealer's shapes of queue.

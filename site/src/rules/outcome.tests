@@ -1,5 +1,5 @@
 import ./deal
-import ./samples { sample_day }
+import ./samples { all_endings, sample_day }
 import ./sitting { Challenge, Move, replay }
 import ./traits { Topic }
 
@@ -64,17 +64,6 @@ test "the most hearts are what the best of all possible stampings brings" {
   }
 
   expect most_hearts(day) == best
-}
-
-// Every way that the day could end, by stamping any of the pairs.
-fn all_endings(start: Sitting, pairs: [Pair]) -> List<Sitting> {
-  var endings: List<Sitting> = [start]
-  for pair in pairs {
-    stamped = endings.filter(it => it.can_stamp(pair)).map(it => it.after(:stamp(pair)))
-    endings.append(stamped)
-  }
-
-  endings
 }
 
 test "on every day, the Kind Heart is for the best register and not the next best" {

@@ -2,7 +2,7 @@
 import ./applicant { Applicant }
 import ./cast { Character, Pair }
 import ./day { Day }
-import ./sitting { Challenge, Move }
+import ./sitting { Challenge, Move, Sitting }
 import ./traits { Topic }
 
 // Agatha and Bryony have traded the toad and the cat. Hester is faithful to her adder, though she
@@ -55,4 +55,15 @@ pub fn uncovering(day: Day, bonds: [Pair]) -> List<Move> {
       Topic.all.first_where(it => informant.clue(it) is not none) else panic("there's no clue")
     [Move.ask(who, :habit(topic)), :challenge(Challenge { who, topic, suspect: informant.bonded })]
   })
+}
+
+// Every way that the day could end, by stamping any of the pairs.
+pub fn all_endings(start: Sitting, pairs: [Pair]) -> List<Sitting> {
+  var endings: List<Sitting> = [start]
+  for pair in pairs {
+    stamped = endings.filter(it => it.can_stamp(pair)).map(it => it.after(:stamp(pair)))
+    endings.append(stamped)
+  }
+
+  endings
 }

@@ -2,6 +2,7 @@
 import icons { Icon }
 import ../office
 import ../rules/applicant { Applicant }
+import ../rules/kindest
 import ../rules/outcome { Seal }
 import ../rules/sitting { Sitting }
 import ../rules/traits { Topic }
@@ -21,6 +22,7 @@ pub view Report() {
       </p>
     }
     <Missed/>
+    <Kindest/>
   </section>
 }
 
@@ -42,6 +44,35 @@ view Missed() {
 fn giveaway(informant: Applicant) -> Text {
   clues = Topic.all.filter_map(topic => informant.clue(topic)?.label)
   "{name(informant.who)} {clues.join(" and ")}, and could only have had that from {name(informant.bonded)}."
+}
+
+view Kindest() {
+  advice = kindest.advice(office.sitting) else return
+
+  <details class="kindest">
+    <summary>"What would have been kindest?"</summary>
+    <div class="paper">
+      <h3>"In the register"</h3>
+      <ul class="changes">
+        for pair in advice.struck key pair_name(pair) {
+          <li>"Strike out " <b>{pair_name(pair)}</b></li>
+        }
+        for pair in advice.added key pair_name(pair) {
+          <li>
+            "Add "
+            <b>{pair_name(pair)}</b>
+            if office.sitting.hidden_bonds().has(pair) { <em>" (a bond that’s still hidden)"</em> }
+          </li>
+        }
+      </ul>
+      <h3>"In hearts"</h3>
+      <ul class="differences">
+        for change in advice.differences {
+          <li><b>{name(change.who)}</b>" would go from {change.before} to {change.after}"</li>
+        }
+      </ul>
+    </div>
+  </details>
 }
 
 view Award(settled: Sitting, seal: Seal) {

@@ -56,7 +56,8 @@ fn seals(tab: BrowserTab) -> List<Text> { tab.texts(css(".seals li")) }
 
 fn news(tab: BrowserTab) -> List<Text> {
   if tab.count(css(".missed")) > 0 { tab.click("What did I miss?") }
-  tab.texts(css(".missed li, .letter"))
+  if tab.count(css(".kindest")) > 0 { tab.click("What would have been kindest?") }
+  tab.texts(css(".missed li, .kindest li, .letter"))
 }
 
 test "the seals are the first closing's, and the rest of the post follows the day as it stands" (
