@@ -3,33 +3,148 @@
 import ./cast { Character, Pair }
 import ./circles { Circle }
 import ./register { Register }
-import ./sitting { Move }
+import ./sitting { Move, Sitting }
 
-pub fn choosing(register: Register, pair: Pair) -> List<Move> {
-  replacing(register, [pair.witch, pair.animal], [pair])
+spec fn is_offered(sitting: Sitting, pair: Pair) -> Bool {
+  not sitting.is_closed and (sitting.day.is_on_paper(pair) or sitting.uncovered.has(pair))
 }
 
-// Those who would lose their partner to this pairing.
+// After these moves, `people` have just these lines, and everyone else has the lines that they had.
+spec fn leaves(sitting: Sitting, moves: [Move], people: [Character], lines: [Pair]) -> Bool {
+  every line: Pair {
+    sitting.after_all(moves).register.pairs.has(line)
+      == if people.has(line.witch) or people.has(line.animal) {
+        lines.has(line)
+      } else {
+        sitting.register.pairs.has(line)
+      }
+  }
+}
+
+pub fn choosing(sitting: Sitting, pair: Pair) -> List<Move> {
+  claim if is_offered(sitting, pair) { leaves(sitting, result, [pair.witch, pair.animal], [pair]) }
+
+  replacing(sitting, [pair.witch, pair.animal], [pair])
+}
+
 pub fn left_alone_by(register: Register, pair: Pair) -> List<Character> {
+  claim every who: Character {
+    result.has(who)
+      == (not pair.has(who)
+        and (register.partner_of(pair.witch) == who or register.partner_of(pair.animal) == who))
+  }
+
   [pair.animal, pair.witch]
     .filter_map(who => register.partner_of(who))
     .filter(who => not pair.has(who))
 }
 
-pub fn as_on_paper(register: Register, circle: Circle) -> List<Move> {
-  replacing(register, circle.people(), circle.tickets)
+// Nobody loses their partner without a warning, and no warning is a false alarm.
+pub proof fn the_warning_comes_true(sitting: Sitting, pair: Pair, who: Character) {
+  require is_offered(sitting, pair)
+
+  spec before = sitting.register
+  spec after = sitting.after_all(choosing(sitting, pair)).register
+
+  claim left_alone_by(before, pair).has(who)
+    == (before.partner_of(who) is not none and after.partner_of(who) is none)
+
+  prove every line: Pair {
+    after.pairs.has(line) == (line == pair or (before.pairs.has(line) and not line.overlaps(pair)))
+  }
+
+  prove after.pairs.has(pair)
+  if before.partner_of(who) is some(partner) {
+    spec line = who.paired_with(partner)
+    prove before.pairs.has(line)
+    prove after.pairs.has(line) == (line == pair or not line.overlaps(pair))
+  }
 }
 
-pub fn letting_swaps_stand(register: Register, circle: Circle) -> List<Move> {
-  replacing(register, circle.people(), circle.bonds)
+pub fn as_on_paper(sitting: Sitting, circle: Circle) -> List<Move> {
+  claim if not sitting.is_closed and circles.is_whole(circle, sitting) {
+    leaves(sitting, result, circle.people(), circle.tickets)
+  }
+
+  prove if not sitting.is_closed and circles.is_whole(circle, sitting) {
+    can_all_be_entered(sitting, circle.tickets)
+  }
+
+  replacing(sitting, circle.people(), circle.tickets)
 }
 
-// Leaves these people with just these lines. One that's in the register already keeps its place.
-fn replacing(register: Register, people: [Character], lines: [Pair]) -> List<Move> {
-  struck = register.pairs.filter(
+pub fn letting_swaps_stand(sitting: Sitting, circle: Circle) -> List<Move> {
+  claim if not sitting.is_closed and circles.is_whole(circle, sitting) {
+    leaves(sitting, result, circle.people(), circle.bonds)
+  }
+
+  prove if not sitting.is_closed and circles.is_whole(circle, sitting) {
+    can_all_be_entered(sitting, circle.bonds)
+  }
+
+  replacing(sitting, circle.people(), circle.bonds)
+}
+
+spec fn can_all_be_entered(sitting: Sitting, lines: [Pair]) -> Bool {
+  every line in lines {
+    is_offered(sitting, line)
+      and (every other in lines { other == line or not other.overlaps(line) })
+  }
+}
+
+// A line that's in the register already keeps its place.
+fn replacing(sitting: Sitting, people: [Character], lines: [Pair]) -> List<Move> {
+  spec is_possible = not sitting.is_closed
+    and can_all_be_entered(sitting, lines)
+    and (every line in lines { people.has(line.witch) and people.has(line.animal) })
+
+  claim if is_possible { leaves(sitting, result, people, lines) }
+
+  struck = sitting.register.pairs.filter(
     line => (people.has(line.witch) or people.has(line.animal)) and not lines.has(line)
   )
 
-  added = lines.filter(line => not register.pairs.has(line))
+  added = lines.filter(line => not sitting.register.pairs.has(line))
+  proof if is_possible { striking_then_stamping(sitting, struck, added) }
   struck.map(line => Move.strike(line)) + added.map(line => Move.stamp(line))
+}
+
+spec fn as_moves(struck: [Pair], added: [Pair]) -> [Move] {
+  struck.map(line => Move.strike(line)) + added.map(line => Move.stamp(line))
+}
+
+proof fn striking_then_stamping(start: Sitting, struck: [Pair], added: [Pair]) {
+  require not start.is_closed and can_all_be_entered(start, added)
+  require every line in start.register.pairs {
+    struck.has(line) or (every other in added { not other.overlaps(line) })
+  }
+
+  spec moves = as_moves(struck, added)
+  spec end = start.after_all(moves)
+
+  claim not end.is_closed and identical(end.day, start.day) and end.uncovered == start.uncovered
+  claim every line: Pair {
+    end.register.pairs.has(line)
+      == (added.has(line) or (start.register.pairs.has(line) and not struck.has(line)))
+  }
+
+  if added.last() is some(last) {
+    spec rest = added[..added.size - 1]
+    striking_then_stamping(start, struck, rest)
+    prove moves[..moves.size - 1] == as_moves(struck, rest)
+    a_line_can_be_played(start.after_all(as_moves(struck, rest)), last)
+  } else if struck.last() is some(last) {
+    spec rest = struck[..struck.size - 1]
+    striking_then_stamping(start, rest, added)
+    prove moves[..moves.size - 1] == as_moves(rest, added)
+    a_line_can_be_played(start.after_all(as_moves(rest, added)), last)
+  }
+}
+
+// A register has no more lines than there are witches, so it can't run out of room.
+proof fn a_line_can_be_played(start: Sitting, pair: Pair) {
+  claim start.after(:strike(pair)) returns _
+  claim start.after(:stamp(pair)) returns _
+
+  pigeonhole(start.register.pairs, line => line.witch, Character.all)
 }

@@ -27,8 +27,8 @@ test "from any register, each press does what it says, and leaves every other li
     for circle in circles.of(start) {
       others = before.filter(line => not circle.pairings().has(line))
       presses = [
-        (as_on_paper(start.register, circle), circle.tickets),
-        (letting_swaps_stand(start.register, circle), circle.bonds),
+        (as_on_paper(start, circle), circle.tickets),
+        (letting_swaps_stand(start, circle), circle.bonds),
       ]
 
       for (moves, wanted) in presses {
@@ -38,7 +38,7 @@ test "from any register, each press does what it says, and leaves every other li
       }
 
       for pair in circle.pairings() {
-        after = lines_after(start, choosing(start.register, pair))
+        after = lines_after(start, choosing(start, pair))
         spared = before.filter(line => not line.has(pair.witch) and not line.has(pair.animal))
         expect after == if before.has(pair) { before } else { spared + [pair] }
         expect left_alone_by(start.register, pair)

@@ -92,6 +92,9 @@ pub fn Day.ticket_of(self, who: Character) -> Int {
   1 + (@queue().find_where(pair => pair.has(who)) else panic("they aren't in the queue"))
 }
 
+// This sorts people by their tickets, with a witch before an animal.
+pub fn Day.place_of(self, who: Character) -> (Int, Bool) { (@ticket_of(who), who.kind == :animal) }
+
 // The pairs that have formed on the quiet.
 pub fn Day.secrets(self) -> List<Pair> {
   claim every pair: Pair { result.has(pair) == @is_secret(pair) }

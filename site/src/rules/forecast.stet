@@ -40,6 +40,16 @@ pub fn as_registered(sitting: Sitting, who: Character) -> Forecast {
 }
 
 pub fn total(sitting: Sitting, people: [Character]) -> Forecast {
+  spec hearts = people.sum(who => fortune.hearts(who, sitting.register.partner_of(who)))
+
+  claim result.low <= hearts <= result.high
+  claim if every who in people {
+    sitting.asked.has((who, :home))
+      and (if sitting.register.partner_of(who) is some(other) { sitting.asked.has((other, :home)) })
+  } {
+    result.low == result.high
+  }
+
   Forecast {
     low: people.sum(who => as_registered(sitting, who).low),
     high: people.sum(who => as_registered(sitting, who).high),

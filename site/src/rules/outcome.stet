@@ -78,7 +78,7 @@ pub fn in_ticket_order(day: Day, homes: [Household]) -> List<Household> {
         and (one.kind == :witch or next.kind == :animal))
   }
 
-  homes.sorted_by(home => (day.ticket_of(home.writer), home.writer.kind == :animal))
+  homes.sorted_by(home => day.place_of(home.writer))
 }
 
 // An animal that doesn't write has a witch in the queue to write for it.

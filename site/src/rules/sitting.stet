@@ -277,3 +277,15 @@ pub fn Sitting.after(take self, move: Move) -> Sitting {
   @play(move)
   self
 }
+
+pub spec fn Sitting.after_all(self, moves: [Move]) -> Sitting {
+  last = moves.last() else return self
+  @after_all(moves[..moves.size - 1]).after(last)
+}
+
+// Moves that are added to a saved game are played from where it stood.
+pub proof fn a_saved_game_goes_on(day: Day, saved: [Move], more: [Move]) {
+  claim identical(played(day, saved + more), played(day, saved).after_all(more))
+
+  if more.size > 0 { a_saved_game_goes_on(day, saved, more[..more.size - 1]) }
+}
