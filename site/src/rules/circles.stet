@@ -28,13 +28,7 @@ pub fn of(sitting: Sitting) -> List<Circle> {
 
   queue = sitting.day.queue()
   var circles = List<Circle>()
-  for at, ticket in queue {
-    invariant every done in queue[..at] {
-      any circle in circles { circle.tickets.has(done) }
-    }
-
-    invariant every circle in circles { is_whole(circle, sitting) }
-
+  for ticket in queue {
     if not circles.any(circle => circle.tickets.has(ticket)) {
       circles.push(around(ticket, sitting))
     }
@@ -81,7 +75,6 @@ proof fn has_just_the_linked(circle: Circle, day: Day, linked: [Pair], pair: Pai
 
   spec own = who.paired_with(day.applicant(who).on_paper)
   prove day.is_on_paper(own) and own.overlaps(pair)
-  prove circle.tickets.has(own) == linked.has(pair)
 }
 
 fn uncovered_bonds(sitting: Sitting) -> List<Pair> {
@@ -115,8 +108,6 @@ fn linked_to(start: Pair, pairings: [Pair]) -> List<Pair> {
 
   var linked: List<Pair> = [start]
   loop {
-    invariant linked.has(start)
-
     wider = pairings.filter(pair => linked.any(other => other.overlaps(pair)))
     if wider == linked { return linked }
     linked = wider

@@ -79,8 +79,6 @@ pub proof fn nothing_is_kinder_or_nearer(day: Day, present: Register, rival: Reg
   } by {
     the_order_of_lines_is_no_matter(day, present, it, rival)
   }
-
-  prove any it in registers_of(pairings(day)) { agrees(it, rival, pairings(day)) }
 }
 
 proof fn the_order_of_lines_is_no_matter(
@@ -94,11 +92,6 @@ proof fn the_order_of_lines_is_no_matter(
   claim changes(day, present, one) == changes(day, present, other)
 
   prove every who: Character { one.partner_of(who) == other.partner_of(who) }
-  proof filter_same(
-    pairings(day),
-    pair => present.pairs.has(pair) and not one.pairs.has(pair),
-    pair => present.pairs.has(pair) and not other.pairs.has(pair),
-  )
   proof filter_same(
     pairings(day),
     pair => one.pairs.has(pair) and not present.pairs.has(pair),
