@@ -62,7 +62,7 @@ test "a question about closing the office goes away when another tab starts the 
   expect not first.is_visible("Leave them alone")
 }
 
-type Doing = listening | calling | challenging | hearing_a_confession | closing
+type Doing = listening | calling | challenging | hearing_a_confession | weighing | closing
 
 test "whatever was going on, a day that's started looks as it does in a new tab" {
   (tab, other) = (open_office(), open_office())
@@ -72,6 +72,7 @@ test "whatever was going on, a day that's started looks as it does in a new tab"
     :calling => clerk.call(tab, "Isolde & Mudge")
     :challenging => tab.click("Challenge Winifred’s appetite")
     :hearing_a_confession => challenge_craving(tab, "Winifred", "Bryony")
+    :weighing => tab.click("Scales")
     :closing => tab.click("Close the office")
   }
 

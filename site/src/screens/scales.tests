@@ -166,3 +166,28 @@ test "two tabs take turns on the Scales, and each sees the other's press whole" 
   ]
   expect register(first) == lines and register(second) == lines
 }
+
+test "Scales that are out redraw their circles when another tab uncovers a bond" {
+  (first, second) = (open_with_one_bond(), open_tab("/"))
+  accuse(second, "Winifred", :appetite, "Bryony")
+  accuse(second, "Isolde", :fear, "Russet")
+  second.click("Scales")
+  expect first.texts(css(".circle h3"))
+    == ["Tickets 1 and 3", "Tickets 2 and 5", "Ticket 4", "Ticket 6"]
+  expect first.texts(css(".scales")) == second.texts(css(".scales"))
+}
+
+test "a press in a tab that has missed a save does none of its work, and the next does all" {
+  (first, second) = (open_knowing_all(1), open_tab("/"))
+  before = first.stored(:local, "registry")
+  second.click("Strike out Isolde & Mudge")
+  elsewhere = second.stored(:local, "registry")
+  second.close()
+  first.store(:local, "registry", before)
+  first.store(:local, "registry", elsewhere, is_heard: false)
+
+  first.click("Let the swaps stand: Tickets 2 and 5")
+  expect first.stored(:local, "registry") == elsewhere and register(first).size == 5
+  first.click("Let the swaps stand: Tickets 2 and 5")
+  expect register(first)[4..] == ["Griselda & Mudge", "Isolde & Russet"]
+}
