@@ -37,6 +37,11 @@ It's written in Stet, whose pages are experimental. It has been tried only in Ch
 | The Sharp Eye is awarded just when every secret bond was uncovered, and the Light Touch just when one was and nobody complained. | Proved. | outcome.stet |
 | The Kind Heart is awarded just when the register brings the most hearts possible, whatever was missed and whoever complained. Everyone's hearts are counted once. | Proved, of a figure for the most possible that depends only on the day. That no register beats that figure, and that one reaches it, is only tested, on all 365 days. | outcome.stet |
 | The seals are awarded for the day as it stood at the first closing, and no later move changes that. | Proved. That the report shows those seals is only tested, on days and moves that are drawn at random. | sitting.stet |
+| The letters are in ticket order, by their writer, with a witch before an animal. | Proved. | outcome.stet |
+| Each forecast is the figure that the Handbook gives, so only "How is home?" narrows it. The letters' hearts are within the forecast, for each applicant, each circle and the day, and equal it once everyone has been asked. | Proved. | forecast.stet |
+| Every ticket is in a circle. A circle has all of its people's pairings that are on paper or uncovered, and no hidden bond, and none of those pairings leads out of it. | Proved. That only uncovered bonds join tickets, that no ticket is in two circles, and the circles' order are only tested, on all 365 days with every set of bonds uncovered. | circles.stet |
+| While the office is open, choosing a pairing registers it and strikes out just the lines in its way. Those who are said to lose their partner are just those who do. "As on paper" and "Let the swaps stand" leave a circle just those lines, and every other line stays. | Proved of the moves that a press makes, which are stamps and strikings out. That they're saved together is only tested. | amendments.stet |
+| No register brings more hearts than the kindest, and none as good is fewer changes away. It's offered just when it beats the present one, with the changes that lead to it and everyone whose hearts would differ. | Proved. That it brings the Kind Heart's "possible" figure is only tested, on all 365 days, and marking the hidden bonds on examples. | kindest.stet |
 
 The compiler also checks that every save goes through one function, in office.stet. What that function does is only tested.
 
@@ -48,7 +53,7 @@ These are tried in every case:
 - **The days don't change.** All 365, and the cast's needs, tempers, gifts and habits, are compared with a record of them, in rules/published.tests.
 - **Every day has something to decide,** and its best possible score is the best of all its registers.
 - **An answer tells of the right habit or temper,** and says "fading" just when the habit is.
-- **A letter tells of the right need, tempers and hearts,** for all 144 pairs and all 24 who could be alone.
+- **A letter tells of the right need, tempers and hearts,** for all 144 pairs and all 24 who could be alone. No two share a sentence about living alone.
 - **A reason for a swap tells of the right motive and partners,** and all that it says of either home is so.
 
 The last three know a line by a few telltale words, so they catch one that's in the wrong place. If you rewrite a line, choose its words again, since no test can tell what it means.
@@ -57,7 +62,9 @@ These are tried on every control that the Tab key reaches, in a few scenes of th
 
 The Casebook is compared with the desk on two days, for every set of questions that an applicant could be asked.
 
-These are tried on examples: the letters' openings, admissions and complaints, saving, saves that can't be read, several tabs at once, starting a day over, four widths of screen, and all that the page shows. Six days are solved through the page, from only what's on the screen.
+Every word on the Scales is compared with what follows from the clerk's notes alone, on days and notes that are drawn at random. Their drawing is measured on day 6, from 320 to 1024 pixels wide, and its eight pairings are chosen by keyboard.
+
+These are tried on examples: the letters' openings, admissions and complaints, the question at closing, saving, saves that can't be read, several tabs at once, starting a day over, four widths of screen, and all that the page shows. Six days are solved through the page, from only what's on the screen.
 
 Tests check that each of the cast gets their own drawing, and which animation each manner names. None judges how they look, or whether a greeting or a whim suits its speaker.
 
@@ -79,11 +86,11 @@ Tests check that each of the cast gets their own drawing, and which animation ea
 
 ### The Scales, and closing
 
-- The Scales can be consulted while the office is open. They give away nothing that the clerk hasn't found out, never recommend a pairing, and never give the most hearts possible.
+- The Scales can be consulted while the office is open, and are put away if another tab closes it or starts a day. They give away nothing that the clerk hasn't found out, never recommend a pairing, and never give the most hearts possible.
 - Tickets that uncovered bonds link together form a circle, and any other ticket is a circle by itself. Circles are in order of their lowest ticket.
 - Only "How is home?" informs a forecast. Someone who hasn't been asked has 0 to 4 with a partner, and 0 to 3 alone. Someone who has been asked has an exact figure alone, and with a partner who has been asked too. With one who hasn't, it's 2 to 4 if their need is met, and else 0 to 2.
 - A circle's total and the day's run from the sum of the lows to the sum of the highs, for the register as it stands. The letters' hearts are always within the forecast, and equal it once everyone has been asked.
-- Choosing a pairing on the Scales registers it and strikes out any lines in its way, and says beforehand who would be left alone. "As on paper" and "Let the swaps stand" replace a circle's lines with its pairs on paper, or with just its uncovered bonds. Each press takes effect whole or not at all, and leaves other circles' lines as they were.
+- Choosing a pairing on the Scales registers it and strikes out any lines in its way, and says beforehand who would be left alone. "As on paper" and "Let the swaps stand" replace a circle's lines with its pairs on paper, or with just its uncovered bonds. Each press takes effect whole or not at all, and leaves other circles' lines as they were. It's saved as the desk's own stamps and strikings out.
 - The first closing always asks. It says that the seals will be final, and gives the forecast, how many bonds are still hidden, and anyone who'll be alone. A later closing asks only if someone will be alone.
 - When the present register falls short, "What would have been kindest?" takes the best register that's fewest lines away, struck out or added. It lists those changes, marks each that needs a hidden bond, and gives the hearts of everyone who would fare differently.
 - The letters are in ticket order, by their writer, with a witch before an animal. Each of the cast has their own sentence about living alone.
@@ -93,6 +100,7 @@ Tests check that each of the cast gets their own drawing, and which animation ea
 In site/src/, rules/ has no vars or views, and office.stet holds the state. words/ has the writing, art/ has the drawings, and screens/ has the views. The styles are in site/styles/.
 
 It uses Stet's look, icons, tabs, dialogs and data table. It leaves these parts:
+- **The data table, on the Scales,** because a circle has at most eight pairings, which stand beside its drawing, and there's nothing to sort or search.
 - **Toasts,** because every answer and stamp stays where it was made, and striking out is the undo.
 - **Tooltips,** because every button has its words on it.
 - **The combobox,** because there are at most six suspects, whose habits have to be seen side by side.
