@@ -90,10 +90,19 @@ Tests check that each of the cast gets their own drawing, and which animation ea
 - Tickets that uncovered bonds link together form a circle, and any other ticket is a circle by itself. Circles are in order of their lowest ticket.
 - Only "How is home?" informs a forecast. Someone who hasn't been asked has 0 to 4 with a partner, and 0 to 3 alone. Someone who has been asked has an exact figure alone, and with a partner who has been asked too. With one who hasn't, it's 2 to 4 if their need is met, and else 0 to 2.
 - A circle's total and the day's run from the sum of the lows to the sum of the highs, for the register as it stands. The letters' hearts are always within the forecast, and equal it once everyone has been asked.
-- Choosing a pairing on the Scales registers it and strikes out any lines in its way, and says beforehand who would be left alone. "As on paper" and "Let the swaps stand" replace a circle's lines with its pairs on paper, or with just its uncovered bonds. Each press takes effect whole or not at all, and leaves other circles' lines as they were. It's saved as the desk's own stamps and strikings out.
-- The first closing always asks. It says that the seals will be final, and gives the forecast, how many bonds are still hidden, and anyone who'll be alone. A later closing asks only if someone will be alone.
+- Choosing a pairing on the Scales registers it and strikes out any lines in its way, and says beforehand who would be left alone. "As on paper" and "Let the swaps stand" replace a circle's lines with its pairs on paper, or with just its uncovered bonds. Each press takes effect whole or not at all, and leaves other circles' lines as they were.
+- The first closing always asks. It says that the seals will be final, and gives the forecast, how many bonds are still hidden, and anyone who'll be alone. A later closing asks only if someone will be alone. Those who will be are named in ticket order, with a witch before an animal.
 - When the present register falls short, "What would have been kindest?" takes the best register that's fewest lines away, struck out or added. It lists those changes, marks each that needs a hidden bond, and gives the hearts of everyone who would fare differently.
 - The letters are in ticket order, by their writer, with a witch before an animal. Each of the cast has their own sentence about living alone.
+
+### Taking back
+
+- "Take back" is in the register at the desk, and on the Scales. It puts the register back as it was before the last press that changed it, with the same lines in the same order. It doesn't ask first, and is disabled when there's nothing to take back.
+- The presses that count are Register, Strike out, Choose, "As on paper" and "Let the swaps stand". Each is taken back whole, and one that changed nothing doesn't count.
+- Pressing it again goes one press further back, as far as the empty register that the day began with. Taking back can't itself be taken back, and there's no redo.
+- It works the same after a reload, and from any tab. Starting a day leaves nothing to take back.
+- Only the register goes back: notes, confessions and complaints stay. After "Turn back the year", it reaches the presses from before the closing too, and the seals stay as they were.
+- Games that were saved before there was a "Take back" open as they were. For what was done in them until then, each line that was stamped or struck out counts as one press, even if one press on the Scales changed several.
 
 ## The code
 
