@@ -9,7 +9,7 @@ import ../words/names { name, pair_name }
 pub view Book() {
   var is_closing = false
   live pairs = office.sitting.register.pairs
-  live left_out = outcome.households(office.sitting)
+  live left_out = outcome.in_ticket_order(office.day, outcome.households(office.sitting))
     .filter(home => home.partner is none)
     .map(home => name(home.writer))
   live is_final = office.first_closing is none
@@ -73,7 +73,8 @@ pub view Book() {
 fn warning_for(is_final: Bool, left_out: [Text]) -> Text {
   var sentences = List<Text>()
   if is_final {
-    hidden = office.sitting.hidden_bonds().size.with_noun("bond is", "bonds are")
+    count = office.sitting.hidden_bonds().size
+    hidden = if count == 0 { "no bonds are" } else { count.with_noun("bond is", "bonds are") }
     sentences.push("The seals will be final, even if you turn back the year.")
     sentences.push(
       "The forecast is {figures.hearts(office.days_forecast)}, and {hidden} still hidden."

@@ -1,4 +1,5 @@
 import test_tabs { BrowserTab, css, open_tab }
+import ../rules/cast { Pair }
 import ../rules/deal
 import ../rules/samples { asking_about_home, stamping, uncovering }
 import ./clerk { choose_day, open_after, open_office, uncover }
@@ -39,12 +40,34 @@ test "the first closing asks even with a full register, and declining changes no
 
 test "the first closing counts the hidden bonds, and names anyone who'll be alone" {
   day = deal.deal(1)
-  (found, hidden) = each((3, "1 bond is"), (4, "0 bonds are"))
+  (found, hidden) = each((3, "1 bond is"), (4, "no bonds are"))
   research = asking_about_home(day.applicants.keys()) + uncovering(day, day.secrets()[..found])
   tab = open_after(1, research + stamping(day.queue()[1..]))
   tab.click("Close the office")
   expect question(tab)
     == "{finality} The forecast is 26 hearts, and {hidden} still hidden. These aren’t in the register, and will each spend the year alone: Hester, Winifred."
+}
+
+test "those who'll be alone are named in ticket order, with a witch before an animal" {
+  day = deal.deal(1)
+  lines = [
+    Pair { witch: :griselda, animal: :toad },
+    Pair { witch: :dorcas, animal: :rat },
+    Pair { witch: :isolde, animal: :fox },
+  ]
+
+  tab = open_after(1, uncovering(day, day.secrets()) + stamping(lines))
+  tab.click("Close the office")
+  expect question(tab)
+    == "{finality} The forecast is 0 to 42 hearts, and no bonds are still hidden. These aren’t in the register, and will each spend the year alone: Hester, Winifred, Bryony, Tansy, Juniper, Zebedee."
+}
+
+test "an animal who'll be alone is named before a witch with a later ticket" {
+  day = deal.deal(1)
+  lines = [Pair { witch: :griselda, animal: :toad }] + day.queue()[..1] + day.queue()[2..4]
+  tab = open_after(1, uncovering(day, day.secrets()) + stamping(lines))
+  tab.click("Close the office")
+  expect question(tab).ends_with("alone: Russet, Isolde, Juniper, Zebedee.")
 }
 
 test "a later closing asks only about leaving someone alone, until the day is started over" {
