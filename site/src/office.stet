@@ -54,12 +54,9 @@ fn save(next: Saved) -> Bool {
   })
 }
 
-// This and the next two return whether the change was made.
-pub fn play(move: Move) -> ignorable Bool { play_all([move]) }
-
-// These go in one save, so no tab ever sees some of them without the rest.
-pub fn play_all(take moves: List<Move>) -> ignorable Bool {
-  save(Saved { ..@store.value, moves: @store.value.moves + moves })
+// This and the next return whether the change was made.
+pub fn play(move: Move) -> ignorable Bool {
+  save(Saved { ..@store.value, moves: @store.value.moves + [move] })
 }
 
 pub fn start_day(chosen: DayNumber) -> ignorable Bool {

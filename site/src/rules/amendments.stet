@@ -1,18 +1,18 @@
-// What each press on the Scales does to the register. A press is a run of the desk's own moves, so
-// it can break no rule that they keep, and it's saved as they are.
+// What each press on the Scales does to the register. A press is one move, which strikes out and
+// stamps lines by the desk's own rules.
 import ./cast { Character, Pair }
 import ./circles { Circle }
 import ./register { Register }
-import ./sitting { Move, Sitting }
+import ./sitting { Amendment, Move, Sitting }
 
 spec fn is_offered(sitting: Sitting, pair: Pair) -> Bool {
   not sitting.is_closed and (sitting.day.is_on_paper(pair) or sitting.uncovered.has(pair))
 }
 
-// After these moves, `people` have just these lines, and everyone else has the lines that they had.
-spec fn leaves(sitting: Sitting, moves: [Move], people: [Character], lines: [Pair]) -> Bool {
+// After this move, `people` have just these lines, and everyone else has the lines that they had.
+spec fn leaves(sitting: Sitting, move: Move, people: [Character], lines: [Pair]) -> Bool {
   every line: Pair {
-    sitting.after_all(moves).register.pairs.has(line)
+    sitting.after(move).register.pairs.has(line)
       == if people.has(line.witch) or people.has(line.animal) {
         lines.has(line)
       } else {
@@ -21,7 +21,7 @@ spec fn leaves(sitting: Sitting, moves: [Move], people: [Character], lines: [Pai
   }
 }
 
-pub fn choosing(sitting: Sitting, pair: Pair) -> List<Move> {
+pub fn choosing(sitting: Sitting, pair: Pair) -> Move {
   claim if is_offered(sitting, pair) { leaves(sitting, result, [pair.witch, pair.animal], [pair]) }
 
   replacing(sitting, [pair.witch, pair.animal], [pair])
@@ -44,7 +44,7 @@ pub proof fn the_warning_comes_true(sitting: Sitting, pair: Pair, who: Character
   require is_offered(sitting, pair)
 
   spec before = sitting.register
-  spec after = sitting.after_all(choosing(sitting, pair)).register
+  spec after = sitting.after(choosing(sitting, pair)).register
 
   claim left_alone_by(before, pair).has(who)
     == (before.partner_of(who) is not none and after.partner_of(who) is none)
@@ -61,7 +61,7 @@ pub proof fn the_warning_comes_true(sitting: Sitting, pair: Pair, who: Character
   }
 }
 
-pub fn as_on_paper(sitting: Sitting, circle: Circle) -> List<Move> {
+pub fn as_on_paper(sitting: Sitting, circle: Circle) -> Move {
   claim if not sitting.is_closed and circles.is_whole(circle, sitting) {
     leaves(sitting, result, circle.people(), circle.tickets)
   }
@@ -73,7 +73,7 @@ pub fn as_on_paper(sitting: Sitting, circle: Circle) -> List<Move> {
   replacing(sitting, circle.people(), circle.tickets)
 }
 
-pub fn letting_swaps_stand(sitting: Sitting, circle: Circle) -> List<Move> {
+pub fn letting_swaps_stand(sitting: Sitting, circle: Circle) -> Move {
   claim if not sitting.is_closed and circles.is_whole(circle, sitting) {
     leaves(sitting, result, circle.people(), circle.bonds)
   }
@@ -93,7 +93,7 @@ spec fn can_all_be_entered(sitting: Sitting, lines: [Pair]) -> Bool {
 }
 
 // A line that's in the register already keeps its place.
-fn replacing(sitting: Sitting, people: [Character], lines: [Pair]) -> List<Move> {
+fn replacing(sitting: Sitting, people: [Character], lines: [Pair]) -> Move {
   spec is_possible = not sitting.is_closed
     and can_all_be_entered(sitting, lines)
     and (every line in lines { people.has(line.witch) and people.has(line.animal) })
@@ -105,46 +105,5 @@ fn replacing(sitting: Sitting, people: [Character], lines: [Pair]) -> List<Move>
   )
 
   added = lines.filter(line => not sitting.register.pairs.has(line))
-  proof if is_possible { striking_then_stamping(sitting, struck, added) }
-  struck.map(line => Move.strike(line)) + added.map(line => Move.stamp(line))
-}
-
-spec fn as_moves(struck: [Pair], added: [Pair]) -> [Move] {
-  struck.map(line => Move.strike(line)) + added.map(line => Move.stamp(line))
-}
-
-proof fn striking_then_stamping(start: Sitting, struck: [Pair], added: [Pair]) {
-  require not start.is_closed and can_all_be_entered(start, added)
-  require every line in start.register.pairs {
-    struck.has(line) or (every other in added { not other.overlaps(line) })
-  }
-
-  spec moves = as_moves(struck, added)
-  spec end = start.after_all(moves)
-
-  claim not end.is_closed and identical(end.day, start.day) and end.uncovered == start.uncovered
-  claim every line: Pair {
-    end.register.pairs.has(line)
-      == (added.has(line) or (start.register.pairs.has(line) and not struck.has(line)))
-  }
-
-  if added.last() is some(last) {
-    spec rest = added[..added.size - 1]
-    striking_then_stamping(start, struck, rest)
-    prove moves[..moves.size - 1] == as_moves(struck, rest)
-    a_line_can_be_played(start.after_all(as_moves(struck, rest)), last)
-  } else if struck.last() is some(last) {
-    spec rest = struck[..struck.size - 1]
-    striking_then_stamping(start, rest, added)
-    prove moves[..moves.size - 1] == as_moves(rest, added)
-    a_line_can_be_played(start.after_all(as_moves(rest, added)), last)
-  }
-}
-
-// A register has no more lines than there are witches, so it can't run out of room.
-proof fn a_line_can_be_played(start: Sitting, pair: Pair) {
-  claim start.after(:strike(pair)) returns _
-  claim start.after(:stamp(pair)) returns _
-
-  pigeonhole(start.register.pairs, line => line.witch, Character.all)
+  :amend(Amendment { struck, added })
 }

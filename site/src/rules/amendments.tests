@@ -2,11 +2,7 @@ import ./deal
 import ./samples { all_endings, uncovering }
 import ./sitting { Sitting, replay }
 
-fn lines_after(start: Sitting, moves: [Move]) -> List<Pair> {
-  var sitting = copy start
-  for move in moves { sitting.play(move) }
-  sitting.register.pairs
-}
+fn lines_after(start: Sitting, move: Move) -> List<Pair> { start.after(move).register.pairs }
 
 fn sorted(pairs: [Pair]) -> List<Pair> { pairs.sorted_by(pair => Int(pair.witch)) }
 
@@ -31,8 +27,8 @@ test "from any register, each press does what it says, and leaves every other li
         (letting_swaps_stand(start, circle), circle.bonds),
       ]
 
-      for (moves, wanted) in presses {
-        after = lines_after(start, moves)
+      for (move, wanted) in presses {
+        after = lines_after(start, move)
         expect sorted(after) == sorted(others + wanted)
         expect after.filter(line => others.has(line)) == others
       }

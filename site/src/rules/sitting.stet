@@ -13,11 +13,15 @@ pub data Challenge { who: Character, topic: Topic, suspect: Character }
 
 pub type Verdict = confession | accounted_for(Character) | wrong_suspect
 
+// A press on the Scales strikes out some lines and then stamps others, all in one move.
+pub data Amendment { struck: List<Pair>, added: List<Pair> }
+
 pub type Move =
   | ask(Character, Question)
   | challenge(Challenge)
   | stamp(Pair)
   | strike(Pair)
+  | amend(Amendment)
   | close
   | reopen
 
@@ -135,7 +139,7 @@ pub fn Sitting.play(edit self, move: Move) {
     :ask(_, _) => identical(self, Sitting { ..was, asked: @asked })
     :challenge(_) =>
       identical(self, Sitting { ..was, uncovered: @uncovered, complaints: @complaints })
-    :stamp(_) | :strike(_) => identical(self, Sitting { ..was, register: @register })
+    :stamp(_) | :strike(_) | :amend(_) => identical(self, Sitting { ..was, register: @register })
     :close => identical(self, Sitting { ..was, is_closed: true })
     :reopen => identical(self, Sitting { ..was, is_closed: false })
   }
@@ -180,8 +184,9 @@ pub fn Sitting.play(edit self, move: Move) {
   match move {
     :ask(who, question) => if @day.has(who) { @asked.add((who, question)) }
     :challenge(challenge) => @challenge(challenge)
-    :stamp(pair) => if @can_stamp(pair) { @register.enter(pair) }
-    :strike(pair) => @register.strike(pair)
+    :stamp(pair) => @amend([], [pair])
+    :strike(pair) => @amend([pair], [])
+    :amend(amendment) => @amend(amendment.struck, amendment.added)
     :close => @is_closed = true
     :reopen => @is_closed = false
   }
@@ -194,6 +199,13 @@ fn Sitting.challenge(edit self, challenge: Challenge) {
     @uncovered.add(challenge.who.paired_with(challenge.suspect))
   } else {
     @complaints.add(challenge)
+  }
+}
+
+fn Sitting.amend(edit self, struck: [Pair], added: [Pair]) {
+  for pair in struck { @register.strike(pair) }
+  for pair in added {
+    if @can_stamp(pair) { @register.enter(pair) }
   }
 }
 

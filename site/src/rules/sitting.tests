@@ -49,6 +49,18 @@ test "a new pairing is registered only once it's uncovered, and both halves are 
   expect sitting.register.pairs == [secret]
 }
 
+test "an amendment strikes out first, and then stamps only what the desk could" {
+  faithful = Pair { witch: :hester, animal: :adder }
+  hidden = Pair { witch: :bryony, animal: :toad }
+  amendment = Amendment {
+    struck: [on_paper],
+    added: [secret, on_paper, hidden, faithful, faithful],
+  }
+
+  moves = accuse(:agatha, :fear, :cat) + [:stamp(on_paper), :amend(amendment)]
+  expect replay(sample_day(), moves).register.pairs == [secret, faithful]
+}
+
 test "nothing is stamped while the office is closed" {
   expect replay(sample_day(), [:close, :stamp(on_paper)]).register.pairs == []
   expect replay(sample_day(), [:close, :reopen, :stamp(on_paper)]).register.pairs == [on_paper]

@@ -43,13 +43,13 @@ view Pan(circle: Circle) {
         <div class="presets">
           <button
             aria-label="As on paper: {@title}"
-            on.click={office.play_all(amendments.as_on_paper(office.sitting, circle))}
+            on.click={office.play(amendments.as_on_paper(office.sitting, circle))}
           >
             "As on paper"
           </button>
           <button
             aria-label="Let the swaps stand: {@title}"
-            on.click={office.play_all(amendments.letting_swaps_stand(office.sitting, circle))}
+            on.click={office.play(amendments.letting_swaps_stand(office.sitting, circle))}
           >
             "Let the swaps stand"
           </button>
@@ -90,7 +90,7 @@ view Option(pair: Pair) {
         class="choose"
         aria-label="Choose {pair_name(pair)}"
         aria-describedby="cost-{pair.witch.name}-{pair.animal.name}"
-        on.click={office.play_all(amendments.choosing(office.sitting, pair))}
+        on.click={office.play(amendments.choosing(office.sitting, pair))}
       >
         "Choose"
       </button>
