@@ -35,6 +35,8 @@
 @keyframes thump { from { opacity: 0; scale: 2.2; } }
 
 .book { border-inline-start: 7px solid var(--wax); }
+.book header { display: flex; flex-wrap: wrap; align-items: center; justify-content: space-between; gap: 0 0.4rem; margin-block-end: 0.2rem; }
+.book .take-back { height: 1.8rem; min-height: 0; padding-inline: 0.45rem; background: var(--paper-dark); font-size: 0.85rem; }
 .book ol { padding: 0; list-style: none; }
 .book li { display: flex; align-items: center; justify-content: space-between; min-height: 1.6rem; margin: 0; border-block-end: 1px solid var(--rule); }
 .book .entry { color: #23408a; font-style: italic; }

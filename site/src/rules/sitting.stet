@@ -22,6 +22,7 @@ pub type Move =
   | stamp(Pair)
   | strike(Pair)
   | amend(Amendment)
+  | take_back
   | close
   | reopen
 
@@ -33,6 +34,8 @@ pub type Sitting {
   pub readonly uncovered: Set<Pair> = Set(),
   pub readonly complaints: Set<Challenge> = Set(),
   pub readonly register: Register = Register(),
+  // The register as it stood before each press that can be taken back, with the latest last.
+  pub readonly history: List<Register> = [],
   pub readonly is_closed: Bool = false,
 }
   // Nobody confesses to a bond that they don't have.
@@ -123,8 +126,12 @@ spec fn Sitting.is_registrable(self, pair: Pair) -> Bool {
 pub fn Sitting.can_stamp(self, pair: Pair) -> Bool {
   claim result == @is_registrable(pair)
 
-  (@day.is_on_paper(pair) or @uncovered.has(pair)) and @register.has_room_for(pair)
+  @knows_of(pair) and @register.has_room_for(pair)
 }
+
+fn Sitting.knows_of(self, pair: Pair) -> Bool { @day.is_on_paper(pair) or @uncovered.has(pair) }
+
+pub fn Sitting.can_take_back(self) -> Bool { not @history.is_empty() }
 
 // A move that isn't allowed does nothing.
 pub fn Sitting.play(edit self, move: Move) {
@@ -139,7 +146,8 @@ pub fn Sitting.play(edit self, move: Move) {
     :ask(_, _) => identical(self, Sitting { ..was, asked: @asked })
     :challenge(_) =>
       identical(self, Sitting { ..was, uncovered: @uncovered, complaints: @complaints })
-    :stamp(_) | :strike(_) | :amend(_) => identical(self, Sitting { ..was, register: @register })
+    :stamp(_) | :strike(_) | :amend(_) | :take_back =>
+      identical(self, Sitting { ..was, register: @register, history: @history })
     :close => identical(self, Sitting { ..was, is_closed: true })
     :reopen => identical(self, Sitting { ..was, is_closed: false })
   }
@@ -187,6 +195,7 @@ pub fn Sitting.play(edit self, move: Move) {
     :stamp(pair) => @amend([], [pair])
     :strike(pair) => @amend([pair], [])
     :amend(amendment) => @amend(amendment.struck, amendment.added)
+    :take_back => if @history.pop() is some(before) { @register = before }
     :close => @is_closed = true
     :reopen => @is_closed = false
   }
@@ -202,11 +211,15 @@ fn Sitting.challenge(edit self, challenge: Challenge) {
   }
 }
 
+// Every press that changes the register comes through here, so each can be taken back.
 fn Sitting.amend(edit self, struck: [Pair], added: [Pair]) {
-  for pair in struck { @register.strike(pair) }
+  var amended = copy @register
+  for pair in struck { amended.strike(pair) }
   for pair in added {
-    if @can_stamp(pair) { @register.enter(pair) }
+    if @knows_of(pair) { amended.enter(pair) }
   }
+
+  if amended != @register { @history.push(replace(edit @register, amended)) }
 }
 
 spec fn played(day: Day, moves: [Move]) -> Sitting {

@@ -66,6 +66,25 @@ test "nothing is stamped while the office is closed" {
   expect replay(sample_day(), [:close, :reopen, :stamp(on_paper)]).register.pairs == [on_paper]
 }
 
+test "a move that changed nothing isn't a press to take back" {
+  idle = each(
+    Move.stamp(on_paper),
+    Move.stamp(secret),
+    Move.strike(secret),
+    Move.amend(Amendment { struck: [], added: [] }),
+    Move.amend(Amendment { struck: [on_paper], added: [on_paper] }),
+  )
+
+  sitting = replay(sample_day(), [:stamp(on_paper), idle, :take_back])
+  expect sitting.register.pairs == [] and not sitting.can_take_back()
+}
+
+test "nothing is taken back while the office is closed, or before the first press" {
+  moves: List<Move> = [:take_back, :stamp(on_paper), :close, :take_back]
+  expect replay(sample_day(), moves).register.pairs == [on_paper]
+  expect replay(sample_day(), moves + [:reopen, :take_back]).register.pairs == []
+}
+
 test "no moves at all, as from a damaged save, can cause a panic" (moves: List<Move>) {
   expect replay(sample_day(), moves).register.pairs.size <= 3
 }

@@ -5,6 +5,7 @@ import ../office
 import ../rules/outcome
 import ../words/figures
 import ../words/names { name, pair_name }
+import ./take_back { TakeBack }
 
 pub view Book() {
   var is_closing = false
@@ -43,7 +44,11 @@ pub view Book() {
   }
 
   <section class="paper book" aria-label="The register" tabindex="-1">
-    <h3>"The register · {@pairs.size} of {office.queue.size}"</h3>
+    // The button is above the lines, so that it stays under the pointer as they come and go.
+    <header>
+      <h3>"The register · {@pairs.size} of {office.queue.size}"</h3>
+      <TakeBack/>
+    </header>
     if @pairs.is_empty() { <p class="blank">"Nobody has been registered yet."</p> }
     <ol>
       for pair in @pairs key pair_name(pair) {
