@@ -1,7 +1,8 @@
-/* Only the circles scroll, so that the day's forecast stays in sight. */
+/* Only the circles scroll, so that the day's forecast and "Take back" stay in sight. */
 .scales { display: flex; flex-direction: column; gap: 0.5rem; width: min(62rem, 100vw - 1rem); max-width: none; overflow: hidden; }
 .scales > *, .scales li { margin: 0; }
 .scales header { display: flex; flex-wrap: wrap; align-items: baseline; justify-content: space-between; gap: 0 1rem; }
+.scales footer { justify-content: space-between; }
 .scales ul { padding: 0; list-style: none; }
 
 .circles { display: flex; flex-wrap: wrap; justify-content: space-between; gap: 0.5rem; min-height: 0; overflow-y: auto; }

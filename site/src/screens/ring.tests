@@ -1,4 +1,4 @@
-// These measure the Scales in Chromium, on the first day that has a circle of four tickets.
+// These measure the Scales in Chromium, mostly on the first day that has a circle of four tickets.
 import test_tabs { BoundingBox, BrowserTab, css, wait }
 import ../rules/deal
 import ../rules/samples { asking_about_home, stamping, uncovering }
@@ -76,4 +76,39 @@ test "each of a circle's eight pairings can be chosen by keyboard, on a phone" {
     tab.press("tab")
     expect tab.is_focused(css(".option [aria-label='Strike out {pair}']"))
   }
+}
+
+test "on a phone, Take back is in view at every circle, and can be pressed by keyboard" {
+  set_time_limit(120s)
+  day = deal.deal(1)
+  research = uncovering(day, day.secrets()) + asking_about_home(day.applicants.keys())
+  tab = open_after(1, research + stamping(day.queue()))
+  tab.resize(320, 640)
+  expect not tab.bounding_box(css(".book h3")).overlaps(tab.bounding_box("Take back"))
+  tab.click("Scales")
+  wait(1s)
+
+  button = css(".scales .take-back")
+  place = tab.bounding_box(button)
+  expect holds(tab.bounding_box(css("dialog")), place) and place.y + place.height <= 640.0
+  others =
+    tab.bounding_boxes(css(".scales > header, .circles")) + [tab.bounding_box("Put them away")]
+  expect not others.any(other => other.overlaps(place))
+
+  // The Tab key scrolls through all of the circles, on its way to the button.
+  for _ in 0..tab.count(css(".circles button")) {
+    tab.press("tab")
+    expect holds(tab.bounding_box(css(".circles")), tab.bounding_box(css(":focus")))
+    expect tab.bounding_box(button) == place
+  }
+
+  expect not tab.overflows_horizontally(css("html, .book, dialog, .circles, .scales footer"))
+  tab.press("tab")
+  for left in reverse 0..6 {
+    expect tab.is_focused(button)
+    tab.press(if left % 2 == 0 { "enter" } else { "space" })
+    expect tab.count(css(".option .stamp")) == left
+  }
+
+  expect tab.is_disabled(button) and tab.is_focused(css(".scales footer"))
 }

@@ -8,6 +8,7 @@ import ../rules/forecast
 import ../words/figures
 import ../words/names { name, pair_name }
 import ./ring { Legend, Ring }
+import ./take_back { TakeBack }
 
 pub view Scales(on.close) {
   <dialog.Dialog class="scales" aria-label="The Scales" on.close={on.close()}>
@@ -24,7 +25,10 @@ pub view Scales(on.close) {
         <Pan circle={circle}/>
       }
     </div>
-    <footer><button on.click={on.close()}>"Put them away"</button></footer>
+    <footer tabindex="-1">
+      <TakeBack/>
+      <button on.click={on.close()}>"Put them away"</button>
+    </footer>
   </dialog.Dialog>
 }
 

@@ -151,6 +151,40 @@ test "a registered pairing can be struck out on the Scales" {
     == ["", "Would leave Bryony alone.", "Would leave Tansy alone."]
 }
 
+fn take_back(tab: BrowserTab) { tab.click(css(".scales .take-back")) }
+
+test "a choice is taken back whole, and the Scales stay open" {
+  tab = open_knowing_all(1)
+  before = tab.texts(css(".scales"))
+  tab.click("Choose Bryony & Winifred")
+  expect days_forecast(tab) == "23 hearts"
+
+  take_back(tab)
+  expect register(tab) == [
+    "Hester & Winifred", "Griselda & Russet", "Bryony & Tansy", "Dorcas & Quibble",
+    "Isolde & Mudge", "Juniper & Zebedee",
+  ]
+  expect days_forecast(tab) == "24 hearts" and tab.texts(css(".scales")) == before
+}
+
+test "presses on the Scales are taken back at the desk after a reload, but for one that did nothing" {
+  tab = open_knowing_all(1)
+  on_paper = register(tab)
+  for (tickets, hearts) in [("2 and 5", 30), ("2 and 5", 30), ("1 and 3", 26)] {
+    tab.click("Let the swaps stand: Tickets {tickets}")
+    expect days_forecast(tab) == "{hearts} hearts"
+  }
+
+  tab.reload()
+  for hearts in [30, 24] {
+    tab.click("Take back")
+    expect tab.texts(css(".book .forecast b")) == ["{hearts} hearts"]
+  }
+
+  tab.click("Take back")
+  expect register(tab) == on_paper[..5]
+}
+
 test "two tabs take turns on the Scales, and each sees the other's press whole" {
   (first, second) = (open_knowing_all(1), open_tab("/"))
   second.click("Scales")

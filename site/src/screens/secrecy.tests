@@ -112,7 +112,7 @@ test "the Scales say just what follows from the clerk's notes" (
   }
 
   expect tab.texts(css(".scales")) == [
-    "The Scales The day’s forecast: {notes.total(day.applicants.keys())} Every figure is in hearts. Ask “How is home?” to narrow them. on paper uncovered registered {circles.join(" ")} Put them away",
+    "The Scales The day’s forecast: {notes.total(day.applicants.keys())} Every figure is in hearts. Ask “How is home?” to narrow them. on paper uncovered registered {circles.join(" ")} Take back Put them away",
   ]
   expect tab.count(css(".seat")) == day.applicants.size
   expect tab.count(css(".ring .uncovered")) == notes.bonds.size
