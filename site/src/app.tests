@@ -79,6 +79,14 @@ test "the handbook explains the Scales, with the figures that they're proved to 
   }
 }
 
+test "the handbook says what Take back does" {
+  tab = open_office()
+  tab.click("Handbook")
+  expect tab.is_visible(
+    "“Take back”, at the desk or on the Scales, undoes your last press that changed the register, and goes one press further back each time, with no redo."
+  )
+}
+
 test "the Registrar's note and the handbook say which challenges bring a confession" {
   tab = open_tab("/")
   expect tab.texts(css(".memo li"))[..2] == [

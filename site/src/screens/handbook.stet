@@ -62,6 +62,9 @@ view Deciding() {
         </li>
       }
     </ul>
+    <p>
+      "“Take back”, at the desk or on the Scales, undoes your last press that changed the register, and goes one press further back each time, with no redo."
+    </p>
   </section>
 }
 
