@@ -1,6 +1,8 @@
+import random
 import test_tabs { BrowserTab, css, open_tab }
 import ../rules/deal
-import ../rules/samples { stamping }
+import ../rules/samples { stamping, uncovering }
+import ../words/names { pair_name }
 import ./clerk { call, choose_day, open_after, open_office, open_saved, tallies, uncover }
 
 with test_tabs
@@ -125,4 +127,57 @@ test "in a game that was saved earlier, each line that was stamped or struck out
   tab.click("Take back")
   tab.click("Take back")
   expect lines(tab) == on_paper and forecast(tab) == "24 hearts"
+}
+
+// The buttons in this part of the page that register a pair at the desk, or bear on `pair`.
+fn buttons_in(tab: BrowserTab, place: Str, pair: Str) -> List<Text> {
+  circle = ".circle:has(.option[aria-label='{pair}'])"
+  selectors: List<Text> = [
+    ".pairing:not(.new) button",
+    "[aria-label='Strike out {pair}']",
+    "[aria-label='Choose {pair}']",
+    "{circle} [aria-label^='As on paper']",
+    "{circle} [aria-label^='Let the swaps stand']",
+  ]
+
+  selectors.map(it => css("{place} {it}")).filter(button => tab.count(button) == 1)
+}
+
+// The model is a clerk who writes down the register, and its forecast, before each change.
+test "whatever two tabs press, Take back retraces what the register showed, back to empty" {
+  set_time_limit(120s)
+  number = each(1, 6)
+  day = deal.deal(number)
+  tabs = [open_after(number, uncovering(day, day.secrets()[1..])), open_tab("/")]
+  tabs[1].click("Scales")
+  pairs = (day.queue() + day.secrets()).map(pair_name)
+  places = [".decisions", ".scales"]
+  var rng = random.new(number), remembered = List<(List<Text>, Text)>()
+
+  for step in 0..60 {
+    at = rng.below(2)
+    (tab, other) = (tabs[at], tabs[1 - at])
+    take_back = css("{places[at]} .take-back")
+    before = (lines(tab), forecast(tab))
+    expect tab.is_disabled(take_back) == remembered.is_empty()
+    if step % 10 == 0 { tabs[0].reload() }
+
+    if step >= 40 or rng.below(4) == 0 {
+      wanted = remembered.pop() else continue
+      tab.click(take_back)
+      expect (lines(tab), forecast(tab)) == wanted and lines(other) == wanted.0
+    } else {
+      if at == 0 { tab.click("Next, please!") }
+      buttons = buttons_in(tab, places[at], pairs[rng.below(pairs.size)])
+      if buttons.is_empty() { continue }
+      tab.click(buttons[rng.below(buttons.size)])
+      if lines(tab) != before.0 { remembered.push(before) }
+    }
+
+    written = lines(tab).join(" ")
+    people = written.words().list().filter(word => word != "&" and word != "(new)")
+    expect Set.of(people).size == people.size
+  }
+
+  expect remembered.is_empty() and lines(tabs[0]) == []
 }
