@@ -9,20 +9,22 @@ spec fn is_offered(sitting: Sitting, pair: Pair) -> Bool {
   not sitting.is_closed and (sitting.day.is_on_paper(pair) or sitting.uncovered.has(pair))
 }
 
-// After this move, `people` have just these lines, and everyone else has the lines that they had.
-spec fn leaves(sitting: Sitting, move: Move, people: [Character], lines: [Pair]) -> Bool {
+// At the end, `people` have just these lines, and everyone else has the lines that they had.
+spec fn leaves(start: Sitting, end: Sitting, people: [Character], lines: [Pair]) -> Bool {
   every line: Pair {
-    sitting.after(move).register.pairs.has(line)
+    end.register.pairs.has(line)
       == if people.has(line.witch) or people.has(line.animal) {
         lines.has(line)
       } else {
-        sitting.register.pairs.has(line)
+        start.register.pairs.has(line)
       }
   }
 }
 
 pub fn choosing(sitting: Sitting, pair: Pair) -> Move {
-  claim if is_offered(sitting, pair) { leaves(sitting, result, [pair.witch, pair.animal], [pair]) }
+  claim if is_offered(sitting, pair) {
+    leaves(sitting, sitting.after(result), [pair.witch, pair.animal], [pair])
+  }
 
   replacing(sitting, [pair.witch, pair.animal], [pair])
 }
@@ -63,7 +65,7 @@ pub proof fn the_warning_comes_true(sitting: Sitting, pair: Pair, who: Character
 
 pub fn as_on_paper(sitting: Sitting, circle: Circle) -> Move {
   claim if not sitting.is_closed and circles.is_whole(circle, sitting) {
-    leaves(sitting, result, circle.people(), circle.tickets)
+    leaves(sitting, sitting.after(result), circle.people(), circle.tickets)
   }
 
   prove if not sitting.is_closed and circles.is_whole(circle, sitting) {
@@ -75,7 +77,7 @@ pub fn as_on_paper(sitting: Sitting, circle: Circle) -> Move {
 
 pub fn letting_swaps_stand(sitting: Sitting, circle: Circle) -> Move {
   claim if not sitting.is_closed and circles.is_whole(circle, sitting) {
-    leaves(sitting, result, circle.people(), circle.bonds)
+    leaves(sitting, sitting.after(result), circle.people(), circle.bonds)
   }
 
   prove if not sitting.is_closed and circles.is_whole(circle, sitting) {
@@ -98,12 +100,27 @@ fn replacing(sitting: Sitting, people: [Character], lines: [Pair]) -> Move {
     and can_all_be_entered(sitting, lines)
     and (every line in lines { people.has(line.witch) and people.has(line.animal) })
 
-  claim if is_possible { leaves(sitting, result, people, lines) }
+  claim if is_possible { leaves(sitting, sitting.after(result), people, lines) }
 
   struck = sitting.register.pairs.filter(
     line => (people.has(line.witch) or people.has(line.animal)) and not lines.has(line)
   )
 
   added = lines.filter(line => not sitting.register.pairs.has(line))
+  spec spared = sitting.register.pairs.filter(line => not struck.has(line))
+  proof if is_possible { all_are_stamped(sitting, spared, added) }
   :amend(Amendment { struck, added })
+}
+
+proof fn all_are_stamped(sitting: Sitting, spared: [Pair], added: [Pair]) {
+  require can_all_be_entered(sitting, added)
+  require every line in spared {
+    every other in added { not other.overlaps(line) }
+  }
+
+  claim every line: Pair {
+    sitting.stamped(spared, added).has(line) == (spared.has(line) or added.has(line))
+  }
+
+  if added.size > 0 { all_are_stamped(sitting, spared, added[..added.size - 1]) }
 }

@@ -28,6 +28,9 @@ pub type Move =
 
 Move is Json
 
+// These are the moves that "Take back" undoes, if they changed the register.
+pub spec fn Move.is_a_press(self) -> Bool { self is :stamp(_) | :strike(_) | :amend(_) }
+
 pub type Sitting {
   pub readonly day: Day,
   pub readonly asked: Set<(Character, Question)> = Set(),
@@ -42,10 +45,16 @@ pub type Sitting {
   claim every pair in @uncovered { @day.is_secret(pair) }
   // Only an old pairing or an uncovered new one is registered, so nobody goes home with a stranger.
   claim every pair in @register.pairs { @day.is_on_paper(pair) or @uncovered.has(pair) }
+  claim every before in @history {
+    every pair in before.pairs { @day.is_on_paper(pair) or @uncovered.has(pair) }
+  }
+  // Taking back everything leads to the empty register that the day began with.
+  claim if @history.is_empty() { @register.pairs.is_empty() } else { @history[0].pairs.is_empty() }
 
 pub fn Sitting.new(take day: Day) -> Sitting {
   claim identical(result.day, day) and not result.is_closed and result.register.pairs.is_empty()
   claim result.asked.size == 0 and result.uncovered.size == 0 and result.complaints.size == 0
+  claim not result.can_take_back()
 
   Sitting { day }
 }
@@ -131,7 +140,24 @@ pub fn Sitting.can_stamp(self, pair: Pair) -> Bool {
 
 fn Sitting.knows_of(self, pair: Pair) -> Bool { @day.is_on_paper(pair) or @uncovered.has(pair) }
 
-pub fn Sitting.can_take_back(self) -> Bool { not @history.is_empty() }
+// Each of `added` goes below `lines` in turn, if it's old or uncovered and both halves are free.
+pub spec fn Sitting.stamped(self, lines: [Pair], added: [Pair]) -> [Pair] {
+  pair = added.last() else return lines
+  so_far = @stamped(lines, added[..added.size - 1])
+  is_free = every line in so_far { not line.overlaps(pair) }
+  if (@day.is_on_paper(pair) or @uncovered.has(pair)) and is_free {
+    so_far + [pair]
+  } else {
+    so_far
+  }
+}
+
+pub fn Sitting.can_take_back(self) -> Bool {
+  // The clerk is never left with lines that can't be taken back.
+  claim result or @register.pairs.is_empty()
+
+  not @history.is_empty()
+}
 
 // A move that isn't allowed does nothing.
 pub fn Sitting.play(edit self, move: Move) {
@@ -188,6 +214,23 @@ pub fn Sitting.play(edit self, move: Move) {
     @register.pairs == was.register.pairs.filter(line => line != pair)
   }
 
+  // An amendment is its strikings out and then its stamps, by those same rules.
+  claim if is_open and move is :amend(amendment) {
+    spec spared = was.register.pairs.filter(line => not amendment.struck.has(line))
+
+    @register.pairs == was.stamped(spared, amendment.added)
+  }
+
+  // A press leaves one more thing to take back just when it changed the register.
+  claim if move.is_a_press() {
+    @history == was.history + if @register == was.register { [] } else { [was.register] }
+  }
+
+  // Taking back restores the latest of those, and leaves nothing of its own to take back.
+  claim if is_open and move == :take_back {
+    if was.can_take_back() { @history + [@register] == was.history } else { identical(self, was) }
+  }
+
   if @is_closed and move != :reopen { return }
   match move {
     :ask(who, question) => if @day.has(who) { @asked.add((who, question)) }
@@ -214,12 +257,30 @@ fn Sitting.challenge(edit self, challenge: Challenge) {
 // Every press that changes the register comes through here, so each can be taken back.
 fn Sitting.amend(edit self, struck: [Pair], added: [Pair]) {
   var amended = copy @register
-  for pair in struck { amended.strike(pair) }
-  for pair in added {
+  for at, pair in struck {
+    invariant amended.pairs == @register.pairs.filter(line => not struck[..at].has(line))
+
+    amended.strike(pair)
+    proof striking_one_more(@register.pairs, struck, at)
+  }
+
+  spec spared = amended.pairs
+  for at, pair in added {
+    invariant amended.pairs == @stamped(spared, added[..at])
+    invariant every line in amended.pairs { @knows_of(line) }
+
     if @knows_of(pair) { amended.enter(pair) }
   }
 
   if amended != @register { @history.push(replace(edit @register, amended)) }
+}
+
+proof fn striking_one_more(lines: [Pair], struck: [Pair], at: Size) {
+  require at < struck.size
+  claim lines.filter(line => not struck[..at].has(line)).filter(line => line != struck[at])
+    == lines.filter(line => not struck[..at + 1].has(line))
+
+  if lines.size > 0 { striking_one_more(lines[..lines.size - 1], struck, at) }
 }
 
 spec fn played(day: Day, moves: [Move]) -> Sitting {
@@ -295,6 +356,21 @@ pub proof fn no_complaint_misleads(applicant: Applicant, topic: Topic, suspect: 
 
   // Nobody says "We've never met" of their own partner.
   claim verdict != :wrong_suspect or suspect != applicant.bonded
+}
+
+// A press that changed the register, and then "Take back", leave the whole day just as it was.
+pub proof fn a_press_is_taken_back_whole(start: Sitting, press: Move) {
+  require press.is_a_press() and start.after(press).register != start.register
+
+  claim start.after(press).can_take_back()
+  claim identical(start.after(press).after(:take_back), start)
+}
+
+// A press that left the register as it was leaves nothing more to take back.
+pub proof fn an_idle_press_does_not_count(start: Sitting, press: Move) {
+  require press.is_a_press() and start.after(press).register == start.register
+
+  claim identical(start.after(press), start)
 }
 
 // This is `play` as an expression, which a claim can use.
