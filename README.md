@@ -4,7 +4,7 @@ A small detective game, in HTML and SVG. You're the clerk who registers witches 
 
 1. **Call a pair, and question both halves.** Partners catch each other's habits, and one that isn't fading is the present partner's. So look for one that the partner on paper doesn't have.
 2. **Press "Whose?" and name the secret partner.** If the name is right and the habit isn't fading, they confess, and tell you why. Otherwise they complain.
-3. **Register the old pairing or the new.** Ask about home first, and weigh the register on the Scales, since not every swap was wise. Whoever you leave out spends the year alone.
+3. **Register the old pairing or the new.** Ask about home first, and weigh the register on the Scales, since not every swap was wise. "Take back" undoes a change. Whoever you leave out spends the year alone.
 4. **Close the office,** and read the letters that come a year later.
 
 There are 365 days, each with the same queue for everyone. The Handbook has the details, and the Casebook gathers what you've found. The day that you're on is saved in the browser.
@@ -27,8 +27,9 @@ It's written in Stet, whose pages are experimental. It has been tried only in Ch
 | Nobody who is faithful shows a clue, and nobody confesses to a bond that they don't have. | Proved. | applicant.stet, sitting.stet |
 | While the office is open, naming the secret partner for a noted habit that isn't fading always brings the confession and no complaint, even if a partner in the papers has that habit too. Until the bond is uncovered, any other challenge of a noted habit brings a complaint, which is counted once however often it's made. | Proved. | sitting.stet |
 | A complaint cites the partner on paper if they have the habit, and else the earlier bond only if the habit is fading. Otherwise it's a denial, and nobody denies their present partner. | Proved of the answer that's picked. Its wording is only tested. | sitting.stet |
-| No witch or animal is registered twice. | Proved. | register.stet |
-| While the office is open, a stamp is entered just when both halves are free, and the pairing is on paper or has been uncovered. Nothing else gets into the register, and striking out removes only its own line. | Proved. | sitting.stet |
+| No witch or animal is registered twice, even by taking back. | Proved. | register.stet |
+| While the office is open, a stamp is entered just when both halves are free, and the pairing is on paper or has been uncovered. Nothing else gets into the register, even by taking back, and striking out removes only its own line. | Proved. | sitting.stet |
+| A press that changed the register, and then "Take back", leave the whole day exactly as it was, with the lines in their order and the earlier presses still to take back. A press that changed nothing doesn't count, and nor does taking back. A day begins with nothing to take back, and taking back everything leaves the register empty. | Proved of the moves. That the buttons make those moves, after a reload and from any tab, is only tested. | sitting.stet |
 | Each move changes only its own part of the day. None loses a note, a confession or a complaint, and "Turn back the year" only reopens the office. | Proved. Starting a day isn't a move, and clears everything. | sitting.stet |
 | A saved game is its moves, each played once and in order from a clean start. | Proved. Saving them and reading them back is only tested. | sitting.stet |
 | Everyone in the queue is in exactly one of the households that write, with their registered partner or alone. | Proved. | outcome.stet |
@@ -40,7 +41,7 @@ It's written in Stet, whose pages are experimental. It has been tried only in Ch
 | The letters are in ticket order, by their writer, with a witch before an animal. | Proved. | outcome.stet |
 | Each forecast is the figure that the Handbook gives, so only "How is home?" narrows it. The letters' hearts are within the forecast, for each applicant, each circle and the day, and equal it once everyone has been asked. | Proved. | forecast.stet |
 | Every ticket is in a circle. A circle has all of its people's pairings that are on paper or uncovered, and no hidden bond, and none of those pairings leads out of it. | Proved. That only uncovered bonds join tickets, that no ticket is in two circles, and the circles' order are only tested, on all 365 days with every set of bonds uncovered. | circles.stet |
-| While the office is open, choosing a pairing registers it and strikes out just the lines in its way. Those who are said to lose their partner are just those who do. "As on paper" and "Let the swaps stand" leave a circle just those lines, and every other line stays. | Proved of the moves that a press makes, which are stamps and strikings out. That they're saved together is only tested. | amendments.stet |
+| While the office is open, choosing a pairing registers it and strikes out just the lines in its way. Those who are said to lose their partner are just those who do. "As on paper" and "Let the swaps stand" leave a circle just those lines, and every other line stays. | Proved of the one move that a press makes. | amendments.stet |
 | No register brings more hearts than the kindest, and none as good is fewer changes away. It's offered just when it beats the present one, with the changes that lead to it and everyone whose hearts would differ. | Proved. That it brings the Kind Heart's "possible" figure is only tested, on all 365 days, and marking the hidden bonds on examples. | kindest.stet |
 
 The compiler also checks that every save goes through one function, in office.stet. What that function does is only tested.
@@ -64,7 +65,9 @@ The Casebook is compared with the desk on two days, for every set of questions t
 
 Every word on the Scales is compared with what follows from the clerk's notes alone, on days and notes that are drawn at random. Their drawing is measured on day 6, from 320 to 1024 pixels wide, and its eight pairings are chosen by keyboard.
 
-These are tried on examples: the letters' openings, admissions and complaints, the question at closing, saving, saves that can't be read, several tabs at once, starting a day over, four widths of screen, and all that the page shows. Six days are solved through the page, from only what's on the screen.
+"Take back" is compared with a clerk's memory of the register, over random presses in two tabs on two days. It's measured on the Scales at 320 pixels wide, and pressed by keyboard.
+
+These are tried on examples: the letters' openings, admissions and complaints, the question at closing, saving, games that were saved by earlier releases, saves that can't be read, several tabs at once, starting a day over, four widths of screen, and all that the page shows. Six days are solved through the page, from only what's on the screen.
 
 Tests check that each of the cast gets their own drawing, and which animation each manner names. None judges how they look, or whether a greeting or a whim suits its speaker.
 
@@ -103,6 +106,7 @@ Tests check that each of the cast gets their own drawing, and which animation ea
 - It works the same after a reload, and from any tab. Starting a day leaves nothing to take back.
 - Only the register goes back: notes, confessions and complaints stay. After "Turn back the year", it reaches the presses from before the closing too, and the seals stay as they were.
 - Games that were saved before there was a "Take back" open as they were. For what was done in them until then, each line that was stamped or struck out counts as one press, even if one press on the Scales changed several.
+- The release before this one can't read a game in which the Scales or "Take back" have since been pressed. So reload any tab that's still running it, or its next press saves its own game over that one.
 
 ## The code
 
@@ -110,7 +114,7 @@ In site/src/, rules/ has no vars or views, and office.stet holds the state. word
 
 It uses Stet's look, icons, tabs, dialogs and data table. It leaves these parts:
 - **The data table, on the Scales,** because a circle has at most eight pairings, which stand beside its drawing, and there's nothing to sort or search.
-- **Toasts,** because every answer and stamp stays where it was made, and striking out is the undo.
+- **Toasts,** because every answer and stamp stays where it was made, and "Take back" is the undo.
 - **Tooltips,** because every button has its words on it.
 - **The combobox,** because there are at most six suspects, whose habits have to be seen side by side.
 - **Shortcuts,** because the arrow keys already move along the queue, and the other actions each belong to one applicant.
