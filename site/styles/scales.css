@@ -3,6 +3,7 @@
 .scales > *, .scales li { margin: 0; }
 .scales header { display: flex; flex-wrap: wrap; align-items: baseline; justify-content: space-between; gap: 0 1rem; }
 .scales footer { justify-content: space-between; }
+.scales footer:focus { outline: none; }
 .scales ul { padding: 0; list-style: none; }
 
 .circles { display: flex; flex-wrap: wrap; justify-content: space-between; gap: 0.5rem; min-height: 0; overflow-y: auto; }
