@@ -18,35 +18,42 @@ It's written in Stet, whose pages are experimental. It has been tried only in Ch
 
 ## The rules that it keeps
 
+The proofs cover the game's rules, and not the page. What the page draws, what its words mean, which move a button makes, and saving, reloads and tabs are only tested. So is which tempers suit or grate on which, and every count of hearts depends on that.
+
+A *move* is one thing that the clerk does, such as a question or a stamp. *Hearts*, from 0 to 4, say how well someone's year went. The three *seals* are the clerk's awards. A *circle* is a group of tickets that uncovered bonds link together.
+
 | Rule | How it's known | In site/src/rules/ |
 |-|-|-|
 | Every borrowed habit is one that a present or former partner has. | Proved. | applicant.stet |
 | A fading habit is a former partner's, who is in the papers. | Proved. | applicant.stet |
-| Each swap leaves clues, which are habits that no partner in the papers has, and they fit one secret partner and nobody else in the queue. An earlier partner is of the other kind, and isn't in the queue. | Checked on every deal, by a check that's proved. That all 365 days can be dealt is tested, and so is that each day's evidence has just one explanation. | day.stet |
+| Each swap leaves a clue: a habit that no partner in the papers has. For at least one half of the new pair, the clues together fit the secret partner and nobody else in the queue. | Checked on every deal, by a check that's proved. That all 365 days pass it, and that each has just one solution, is only tested. | day.stet |
+| An earlier partner is of the other kind, and isn't in the queue. | Checked on every deal, in the same way. | day.stet |
 | The queue lists every pair on paper, once. | Proved. | day.stet |
 | Nobody who is faithful shows a clue, and nobody confesses to a bond that they don't have. | Proved. | applicant.stet, sitting.stet |
-| While the office is open, naming the secret partner for a noted habit that isn't fading always brings the confession and no complaint, even if a partner in the papers has that habit too. Until the bond is uncovered, any other challenge of a noted habit brings a complaint, which is counted once however often it's made. | Proved. | sitting.stet |
-| A complaint cites the partner on paper if they have the habit, and else the earlier bond only if the habit is fading. Otherwise it's a denial, and nobody denies their present partner. | Proved of the answer that's picked. Its wording is only tested. | sitting.stet |
+| While the office is open, naming the secret partner for a noted habit that isn't fading always brings the confession and no complaint. That's so even if a partner in the papers has the habit too. | Proved. | sitting.stet |
+| Until the bond is uncovered, any other challenge of a noted habit brings a complaint. The same challenge counts only once. | Proved. | sitting.stet |
+| A complaint cites the partner on paper if they have the habit. If not, it cites the earlier bond for a fading habit, and is a denial for any other. Nobody denies their present partner. | Proved. | sitting.stet |
 | No witch or animal is registered twice, even by taking back. | Proved. | register.stet |
-| While the office is open, a stamp is entered just when both halves are free, and the pairing is on paper or has been uncovered. Nothing else gets into the register, even by taking back, and striking out removes only its own line. | Proved. | sitting.stet |
-| A press that changed the register, and then "Take back", leave the whole day exactly as it was, with the lines in their order and the earlier presses still to take back. A press that changed nothing doesn't count, and nor does taking back. A day begins with nothing to take back, and taking back everything leaves the register empty. | Proved of the moves. That the buttons make those moves, after a reload and from any tab, is only tested. | sitting.stet |
+| While the office is open, a pairing can be registered just when both halves are free, and it's on paper or has been uncovered. Nothing else gets into the register, and striking out removes only its own line. | Proved. | sitting.stet |
+| A press that changed the register, and then "Take back", leave the whole day exactly as it was, with the lines in the same order. Earlier presses can still be taken back. | Proved. | sitting.stet |
+| "Take back" passes over any press that changed nothing, and can't itself be taken back. A day begins with nothing to take back, and taking back everything empties the register. | Proved. | sitting.stet |
 | Each move changes only its own part of the day. None loses a note, a confession or a complaint, and "Turn back the year" only reopens the office. | Proved. Starting a day isn't a move, and clears everything. | sitting.stet |
-| A saved game is its moves, each played once and in order from a clean start. | Proved. Saving them and reading them back is only tested. | sitting.stet |
-| Everyone in the queue is in exactly one of the households that write, with their registered partner or alone. | Proved. | outcome.stet |
-| Everyone has exactly the hearts that the Handbook gives for their need and temper, with a partner or alone. Nobody who's alone has all four, or more than they'd have with a partner who meets their need and doesn't grate. | Proved. Each temper is proved to suit one and grate on one, but which ones is only tested. | fortune.stet |
-| A need, a quarrel or a kindred temper is given as the reason for a swap only when it's so, and a whim just when the swap gained them nothing in need or temper. | Proved of the motive that's picked. Its wording is only tested. | fortune.stet |
-| The Sharp Eye is awarded just when every secret bond was uncovered, and the Light Touch just when one was and nobody complained. | Proved. | outcome.stet |
-| The Kind Heart is awarded just when the register brings the most hearts possible, whatever was missed and whoever complained. Everyone's hearts are counted once. | Proved, of a figure for the most possible that depends only on the day. That no register beats that figure, and that one reaches it, is only tested, on all 365 days. | outcome.stet |
-| The seals are awarded for the day as it stood at the first closing, and no later move changes that. | Proved. That the report shows those seals is only tested, on days and moves that are drawn at random. | sitting.stet |
+| A saved game is its moves, each played once and in order from a clean start. | Proved. | sitting.stet |
+| Everyone in the queue is in exactly one letter, with their registered partner or alone. | Proved. | outcome.stet |
 | The letters are in ticket order, by their writer, with a witch before an animal. | Proved. | outcome.stet |
-| Each forecast is the figure that the Handbook gives, so only "How is home?" narrows it. The letters' hearts are within the forecast, for each applicant, each circle and the day, and equal it once everyone has been asked. | Proved. | forecast.stet |
-| Every ticket is in a circle. A circle has all of its people's pairings that are on paper or uncovered, and no hidden bond, and none of those pairings leads out of it. | Proved. That only uncovered bonds join tickets, that no ticket is in two circles, and the circles' order are only tested, on all 365 days with every set of bonds uncovered. | circles.stet |
-| While the office is open, choosing a pairing registers it and strikes out just the lines in its way. Those who are said to lose their partner are just those who do. "As on paper" and "Let the swaps stand" leave a circle just those lines, and every other line stays. | Proved of the one move that a press makes. | amendments.stet |
-| No register brings more hearts than the kindest, and none as good is fewer changes away. It's offered just when it beats the present one, with the changes that lead to it and everyone whose hearts would differ. | Proved. That it brings the Kind Heart's "possible" figure is only tested, on all 365 days, and marking the hidden bonds on examples. | kindest.stet |
+| Everyone has exactly the hearts that the Handbook gives for their need and temper. Nobody who's alone has all four, or more than they'd have with a partner who meets their need and doesn't grate. | Proved. | fortune.stet |
+| A need, a quarrel or a kindred temper is given as the reason for a swap only when it's true. It's a whim just when the swap gained them nothing in need or temper. | Proved. | fortune.stet |
+| The Sharp Eye is awarded just when every secret bond was uncovered. The Light Touch is awarded just when at least one was, and nobody complained. | Proved. | outcome.stet |
+| The Kind Heart is awarded just when the register brings the most hearts possible, whatever was missed and whoever complained. | It's proved to go just to a register that reaches the report's "possible" figure. That this figure really is the most possible is only tested, on all 365 days. | outcome.stet |
+| The seals are awarded for the day as it stood at the first closing, and no later move changes that. | Proved. | sitting.stet |
+| Each forecast is the figure that the Handbook gives, so only "How is home?" narrows it. | Proved for each applicant. That a circle's total and the day's are the sums of those, and so give nothing away, is only tested. | forecast.stet |
+| The letters' hearts are within the forecast, for each applicant, each circle and the day. They equal it once everyone has been asked about home. | Proved. | forecast.stet |
+| Every ticket is in a circle. A circle has all of its people's pairings that are on paper or uncovered, and no hidden bond. None of its pairings leads out of it. | Proved. | circles.stet |
+| Only uncovered bonds join tickets into a circle, no ticket is in two, and the circles are in ticket order. | Only tested, on all 365 days with every set of bonds uncovered. | circles.stet |
+| Choosing a pairing on the Scales registers it, and strikes out just the lines in its way. The warning names just those who would lose their partner. "As on paper" and "Let the swaps stand" give a circle just those lines, and every other line stays. | Which lines are left, and whom the warning names, are proved. That the other lines keep their order is only tested. | amendments.stet |
+| No register brings more hearts than the one under "What would have been kindest?", and none as good is fewer changes away. It's offered just when it beats the present one, with the changes that lead to it and everyone whose hearts would differ. | Proved, except for counting the changes, so "fewest" is only tested, on all 365 days. That it reaches the "possible" figure, and marks the hidden bonds, is only tested too. | kindest.stet |
 
-The compiler also checks that every save goes through one function, in office.stet. What that function does is only tested.
-
-The proofs stop at the rules. No claim says what the words mean, what the page draws, or which move a button makes.
+The compiler also checks that every save goes through one function, in office.stet.
 
 ### What's only tested
 
@@ -62,6 +69,8 @@ The last three know a line by a few telltale words, so they catch one that's in 
 These are tried on every control that the Tab key reaches, in a few scenes of the first day: a tab that has missed a save changes nothing, and two presses of Enter lose nothing of a day that's under way.
 
 The Casebook is compared with the desk on two days, for every set of questions that an applicant could be asked.
+
+The report's seals are compared with those of the first closing, on days and moves that are drawn at random.
 
 Every word on the Scales is compared with what follows from the clerk's notes alone, on days and notes that are drawn at random. Their drawing is measured on day 6, from 320 to 1024 pixels wide, and its eight pairings are chosen by keyboard.
 
@@ -106,7 +115,7 @@ Tests check that each of the cast gets their own drawing, and which animation ea
 - It works the same after a reload, and from any tab. Starting a day leaves nothing to take back.
 - Only the register goes back: notes, confessions and complaints stay. After "Turn back the year", it reaches the presses from before the closing too, and the seals stay as they were.
 - Games that were saved before there was a "Take back" open as they were. For what was done in them until then, each line that was stamped or struck out counts as one press, even if one press on the Scales changed several.
-- The release before this one can't read a game in which the Scales or "Take back" have since been pressed. So reload any tab that's still running it, or its next press saves its own game over that one.
+- The release before this one can't read a game in which the Scales or "Take back" have since been pressed. A tab that was left open on it says that it can't save, and needs a reload. If that release is loaded again, it starts afresh, and its first move replaces the game.
 
 ## The code
 
