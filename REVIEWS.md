@@ -1,5 +1,44 @@
 # Reviews
 
+## 2027-01-09, of 385ef0d (a second look, where the review below didn't)
+
+**One bug found.** It loses play, but is rare, since a save has to fail first.
+
+### The bug: after one failed save and a press in another tab, a tab stops saving, even with room
+
+1. On a fresh day 1, in tab A, ask Hester "How is home?".
+2. Fill the site's storage. I wrote the longest text that would fit under another key of `localStorage`.
+3. In A, register Hester & Winifred. It rightly says "Your changes couldn't be saved on this device". Press "Dismiss".
+4. Remove the other key, so that there's room again.
+5. Open tab B, ask Winifred "Any fears?", and close B.
+6. In A, uncover all four bonds, register Juniper & Zebedee and close the office. Then reload.
+
+**The right answer.** README.md says "Tabs share one game. A press in a tab that has missed a save only brings it up to date." So A's first press in step 6 should bring it up to date with B's save. Storage has room, so what's played after that should outlast the reload.
+
+**What it did.** A never showed B's note. It played on, with no warning, and awarded the Sharp Eye and the Light Touch, but saved none of it. The reload gave an open office, "0 of 4" bonds and an empty register. Only the two questions of steps 1 and 5 were in storage, and nothing was kept aside.
+
+Waiting 75 seconds before step 6 didn't help, and nor did starting another day in A. If B stays open, the two tabs show different games. Without "Dismiss", the notice stays up, but A still doesn't save. Without B's question, everything is saved.
+
+### What I tried
+
+All of it was on the released page, in Chromium. Nothing else broke a rule.
+
+- **Storage** that's blocked outright, cleared in mid-game, or full and then freed, and coming back by the Back button after another tab has played.
+- **400 jumps to an unrelated game,** saved by another tab while this one showed a dialog, a confession's reason or the letters. In 111 of them it was frozen meanwhile. Each time it matched a fresh tab, with no panic.
+- **All 365 days at 320 pixels wide,** solved and closed. No text overlapped or left its box at any ticket, or on the Scales, the Casebook, the closing question or the letters.
+- **A day by keyboard alone,** Escape and a click outside on every dialog, and the calendar typed a character at a time.
+- **All 144 portraits with a borrowed manner.** Each has its animations running.
+- **The whole year in one tab,** by "On to day N" and round to day 1. The heap grew by 1 MB. On three days with the processor slowed six times, the slowest press took 0.65 seconds.
+- A phone on its side, a window of 320 by 256, larger default type, and forced colors.
+
+### For the owner to decide
+
+The four points in the review below still stand. These are new, and break no rule.
+
+1. **Once it's dismissed, the notice of a failed save doesn't come back while saves go on failing.** With storage full, register a pair, press "Dismiss", register two more and reload. All three go, and the last two brought no warning. A player on a phone has reason to dismiss it: at 390 by 750, it covers both "Take back" and "Put them away" on the Scales.
+2. **Very large type doesn't fit a narrow screen.** With the browser's default at 24 pixels, on day 6 at 390 wide, the page and the Scales scroll sideways, and Umbrella's name and figure are cut off until they're scrolled to. The body text stays at 16 pixels all the same. A default of 20 fits.
+3. **With dark forced colors, the Scales' "on paper" lines are almost black on black.** The pairings beside the drawing still say the same in words.
+
 ## 2027-01-09, of 0de5c14 (after "Take back")
 
 **No bug found.**
