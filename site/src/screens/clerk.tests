@@ -66,3 +66,8 @@ pub fn uncover(tab: BrowserTab, who: Str, partner: Str) {
   challenge_craving(tab, who, partner)
   tab.click("Back to the desk")
 }
+
+// The warning that moves couldn't be saved.
+pub fn warning() -> Text { css("[role=alert]", showing: "be saved") }
+
+pub fn is_warned(tab: BrowserTab) -> Bool { tab.is_visible(warning()) }

@@ -1,0 +1,41 @@
+// The warning that moves couldn't be saved.
+import test_tabs { BrowserTab, css, wait }
+import ./clerk { call, is_warned, open_office, warning }
+
+with test_tabs
+
+fn is_warning_in_view(tab: BrowserTab, width: Int, height: Int) -> Bool {
+  if not is_warned(tab) { return false }
+  box = tab.bounding_box(warning())
+  box.x >= 0.0
+    and box.y >= 0.0
+    and box.x + box.width <= F64(width)
+    and box.y + box.height <= F64(height)
+}
+
+test "each move that isn't saved leaves a warning, and the Scales' buttons work meanwhile" {
+  set_time_limit(120s)
+  (width, height) = each((390, 750), (320, 700))
+  tab = open_office()
+  tab.resize(width, height)
+  tab.set_storage_full(true)
+  tab.click("Register Hester & Winifred")
+  expect is_warning_in_view(tab, width, height)
+
+  if tab.is_visible("Dismiss") { tab.click("Dismiss") }
+  call(tab, "Griselda & Russet")
+  tab.click("Register Griselda & Russet")
+  expect is_warning_in_view(tab, width, height)
+
+  tab.click("Scales")
+  tab.click("Choose Bryony & Tansy")
+  wait(1s)
+  for button in [css(".scales .take-back"), "Put them away"] {
+    expect is_warning_in_view(tab, width, height)
+    expect not tab.bounding_box(warning()).overlaps(tab.bounding_box(button))
+    tab.click(button)
+  }
+
+  expect tab.count(css("dialog")) == 0
+  expect tab.texts(css(".entry")) == ["Hester & Winifred", "Griselda & Russet"]
+}
