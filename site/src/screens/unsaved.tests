@@ -39,3 +39,35 @@ test "each move that isn't saved leaves a warning, and the Scales' buttons work 
   expect tab.count(css("dialog")) == 0
   expect tab.texts(css(".entry")) == ["Hester & Winifred", "Griselda & Russet"]
 }
+
+test "on every screen, the warning stays in view, and each control comes clear of it" {
+  set_time_limit(120s)
+  (width, height) = each((320, 480), (1280, 800))
+  presses = each<List<Text>>(
+    [],
+    ["Scales"],
+    ["Casebook"],
+    ["Handbook"],
+    ["Day 1"],
+    ["Challenge Hester’s appetite"],
+    ["Close the office"],
+    ["Close the office", "Leave them alone"],
+  )
+
+  tab = open_office()
+  tab.resize(width, height)
+  tab.set_storage_full(true)
+  tab.click("Hester: Any cravings?")
+  for label in presses { tab.click(label) }
+  wait(1s)
+
+  // The Tab key scrolls from one end of the screen to the other.
+  within = if tab.count(css("dialog")) > 0 { "dialog" } else { "body" }
+  for _ in 0..=tab.count(css("{within} :is(button, input, summary)")) {
+    tab.press("tab")
+    expect is_warning_in_view(tab, width, height)
+    control = css(":is(button, input, summary):focus:not([role=alert] *)")
+    if tab.count(control) == 0 { continue }
+    expect not tab.bounding_box(warning()).overlaps(tab.bounding_box(control))
+  }
+}
