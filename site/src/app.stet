@@ -6,6 +6,7 @@ import ./screens/masthead { Masthead }
 import ./screens/pairings { Pairings }
 import ./screens/post { Post }
 import ./screens/queue { NextPlease, Queue }
+import ./screens/unsaved { Unsaved }
 import ./screens/welcome { Welcome }
 
 // Every save goes through the one function that knows about other tabs.
@@ -20,6 +21,7 @@ view Page() {
       if office.sitting.is_closed { <Post/> } else { <Hall key={office.game_id}/> }
     }
     <dialog.ConfirmDialog/>
+    if office.is_unsaved { <Unsaved/> }
   </div>
 }
 

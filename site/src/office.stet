@@ -11,7 +11,7 @@ import ./rules/sitting as sittings { Move }
 internal data Saved { number: DayNumber = 1, moves: List<Move> = [], starts: u32 = 0 }
 Saved is Json
 
-live store = storage.slot("registry", Saved {})
+live store = storage.slot("registry", Saved {}, shows_notice: false)
 var has_entered = false
 var called: Character? = none
 
@@ -31,6 +31,9 @@ pub live is_new_here = not @has_entered and @store.value == Saved {}
 
 // This stays true, even after a reload, until play has been saved again.
 pub live is_save_unreadable = @store.is_unreadable
+
+// Whether the game on screen has moves that a reload would lose.
+pub live is_unsaved = @store.has_failed
 
 // The pair at the desk, which is the first in the queue until the clerk calls another.
 pub live at_desk = @queue.first_where(pair => @called is some(who) and pair.has(who)) else @queue[0]

@@ -6,7 +6,7 @@ h1, h2, h3 { letter-spacing: 0; }
 .office {
   max-width: 86rem;
   margin-inline: auto;
-  padding: 0 1rem 1rem;
+  padding: 0 1rem calc(var(--warning-height) + 0.25rem);
   background: none;
   color: var(--moonlight);
 }
@@ -31,6 +31,26 @@ h1, h2, h3 { letter-spacing: 0; }
   .office { padding-inline: 0.4rem; }
   .masthead nav svg { display: none; }
   .masthead nav button { padding-inline: 0.4rem; font-size: 0.9rem; }
+}
+
+/* The warning of unsaved moves lies along the foot of the window. The page and the dialogs always
+   leave room for it, so that nothing moves as it comes and goes. Presses go through it. */
+html { --warning-height: 1.6rem; scroll-padding-block-end: var(--warning-height); }
+
+.unsaved {
+  inset: auto 0 0;
+  width: auto;
+  margin: 0;
+  padding: 0;
+  border: 0;
+  border-block-start: 1px solid var(--brass);
+  background: var(--wax);
+  color: white;
+  font-size: 0.9rem;
+  font-weight: 700;
+  line-height: calc(var(--warning-height) - 1px);
+  text-align: center;
+  pointer-events: none;
 }
 
 .paper {

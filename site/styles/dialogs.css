@@ -1,4 +1,10 @@
-dialog { background: var(--paper); color: var(--ink); }
+dialog {
+  inset-block-end: var(--warning-height);
+  max-height: calc(100% - var(--warning-height) - 1rem);
+  background: var(--paper);
+  color: var(--ink);
+}
+
 :is(dialog footer, .confirm-buttons) button:not(.primary) { background: var(--paper-dark); }
 dialog::backdrop { background: #120c1acc; }
 dialog h2 { font-size: 1.3rem; }
@@ -19,7 +25,7 @@ dialog footer { display: flex; justify-content: end; gap: 0.5rem; }
 .handbook .tempers { padding: 0.5rem 0.8rem; border-radius: 4px; background: var(--paper-dark); list-style: none; }
 .tempers b { text-transform: capitalize; }
 
-.casebook { --cameo: 1.6rem; --row-background: var(--paper); width: min(74rem, 100vw - 1rem); max-width: none; margin-block-start: 1.5rem; }
+.casebook { --cameo: 1.6rem; --row-background: var(--paper); width: min(74rem, 100vw - 1rem); max-width: none; margin-block-start: 0.5rem; }
 .casebook > header { display: flex; flex-wrap: wrap; align-items: center; justify-content: space-between; gap: 0.5rem; margin-block-end: 0.5rem; }
 .casebook td { padding-block: 0.25rem; border-color: var(--rule); font-size: 0.95rem; line-height: 1.15; }
 .casebook :is(.own, .past) { white-space: normal; }

@@ -71,3 +71,18 @@ test "on every screen, the warning stays in view, and each control comes clear o
     expect not tab.bounding_box(warning()).overlaps(tab.bounding_box(control))
   }
 }
+
+test "the warning comes and goes in an open dialog, and moves none of its buttons" {
+  set_time_limit(120s)
+  tab = open_office()
+  tab.resize(320, 700)
+  tab.click("Scales")
+  wait(1s)
+  place = tab.bounding_box("Put them away")
+
+  for (pair, is_full) in [("Hester & Winifred", true), ("Bryony & Tansy", false)] {
+    tab.set_storage_full(is_full)
+    tab.click("Choose {pair}")
+    expect is_warned(tab) == is_full and tab.bounding_box("Put them away") == place
+  }
+}
