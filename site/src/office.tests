@@ -1,6 +1,8 @@
-import test_tabs { css, open_blank_tab, open_tab }
+import test_tabs { BrowserTab, css, open_blank_tab, open_tab }
 import ./rules/cast { Pair }
-import ./screens/clerk { challenge_craving, choose_day, open_office, open_saved, tallies, uncover }
+import ./screens/clerk {
+  challenge_craving, choose_day, is_warned, open_office, open_saved, tallies, uncover,
+}
 
 with test_tabs
 
@@ -333,4 +335,72 @@ test "a tab that's open keeps its game when the save is spoiled, and saves it ag
   tab.click("Winifred: How is home?")
   tab.reload()
   expect tab.count(css(".asked")) == 2 and not tab.is_visible(apology)
+}
+
+// This leaves a note that's saved, and a line in the register that isn't.
+fn open_with_an_unsaved_line() -> BrowserTab {
+  tab = open_office()
+  tab.click("Hester: How is home?")
+  tab.set_storage_full(true)
+  tab.click("Register Hester & Winifred")
+  tab.set_storage_full(false)
+  expect is_warned(tab) and tab.texts(css(".entry")) == ["Hester & Winifred"]
+  tab
+}
+
+test "another tab's save wins over moves that weren't saved, and saving goes on" {
+  tab = open_with_an_unsaved_line()
+  other = open_tab("/")
+  other.click("Winifred: Any fears?")
+  other.close()
+
+  notes: List<Text> = ["dreads scarecrows (fading)", "aloof, and needs company", "nothing borrowed"]
+  for _ in 0..2 { tab.click("Hester: Any fears?") }
+  expect tab.texts(css(".asked .note")) == notes
+  expect tab.count(css(".entry")) == 0 and not is_warned(tab)
+
+  tab.click("Register Hester & Winifred")
+  tab.reload()
+  expect tab.texts(css(".entry")) == ["Hester & Winifred"]
+    and tab.texts(css(".asked .note")) == notes
+}
+
+test "a tab with moves that weren't saved follows another to a new day" {
+  (tab, other) = (open_with_an_unsaved_line(), open_tab("/"))
+  choose_day(other, 4)
+  expect tab.is_visible("Day 4") and tab.count(css(".asked, .entry")) == 0
+
+  tab.click("Register Keziah & Winifred")
+  for it in [tab, other] {
+    expect it.texts(css(".entry")) == ["Keziah & Winifred"]
+    it.reload()
+    expect it.texts(css(".entry")) == ["Keziah & Winifred"]
+  }
+}
+
+test "if no other tab has saved, the next move saves those that weren't, and the warning goes" {
+  tab = open_with_an_unsaved_line()
+
+  // Making room may have cleared or spoiled what was saved.
+  tab.store(:local, "registry", each(tab.stored(:local, "registry"), none, "\{"))
+  tab.click("Winifred: Any fears?")
+  expect not is_warned(tab)
+  tab.reload()
+  expect tab.texts(css(".entry")) == ["Hester & Winifred"]
+  expect tab.texts(css(".asked .note")) == ["aloof, and needs company", "nothing borrowed"]
+}
+
+test "a confession that wasn't saved leaves the screen when another tab's save wins" {
+  (tab, other) = (open_office(), open_office())
+  tab.set_storage_full(true)
+  challenge_craving(tab, "Winifred", "Bryony")
+  if each(true, false) {
+    tab.click("Back to the desk")
+    tab.click("Winifred: Why swap?")
+  }
+
+  tab.set_storage_full(false)
+  other.click("Next, please!")
+  other.click("Griselda: Any fears?")
+  expect tab.screen() == open_tab("/").screen()
 }
