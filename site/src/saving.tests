@@ -1,7 +1,9 @@
-// Random play while the storage fills and empties, against a model of what's saved and what's
-// shown.
+// Random play in two tabs while the storage fills and empties, against a model of what's saved and
+// what's shown.
+import json
 import random
-import test_tabs { BrowserTab, css }
+import test_tabs { BrowserTab, css, open_tab }
+import ./office { Saved }
 import ./screens/clerk { choose_day, is_warned, open_after }
 
 with test_tabs
@@ -46,34 +48,57 @@ fn make_a_move(tab: BrowserTab, take game: Game, edit rng: random.Rng) -> Game {
   }
 }
 
-test "after any move, a reload gives back the game on screen, or the page says that it won't" {
-  set_time_limit(120s)
-  var rng = random.new(each(0..4))
-  tab = open_after(1, [])
-  var saved = Game {}, unsaved: Game? = none, is_full = false
+// A third tab asks a question, and neither of the others hears of it. Its idle `reopen` keeps this
+// save apart from any that they could have made.
+fn save_unheard(tab: BrowserTab, edit game: Game) {
+  var elsewhere = json.decode<Saved>(tab.stored(:local, "registry") else panic("nothing was saved"))
+  elsewhere.moves.extend([:reopen, :ask(:goose, :home)])
+  tab.store(:local, "registry", json.encode(elsewhere), is_heard: false)
+  game.asked.add("Winifred: How is home?")
+}
 
-  for _ in 0..60 {
-    match rng.below(8) {
-      0 | 1 => {
+data Showing { game: Game = Game {}, is_unsaved: Bool = false, has_missed_a_save: Bool = false }
+
+test "each tab shows the saved game or warns, and never saves over play that it hasn't shown" {
+  set_time_limit(120s)
+  var rng = random.new(each(0..6))
+  tabs = [open_after(1, []), open_tab("/")]
+  var saved = Game {}, showing = [Showing {}, Showing {}], is_full = false
+
+  for _ in 0..50 {
+    at = rng.below(2)
+    tab = tabs[at]
+    match rng.below(12) {
+      0..=2 => {
         is_full = not is_full
-        tab.set_storage_full(is_full)
+        for it in tabs { it.set_storage_full(is_full) }
       }
-      2 => {
+      3 => {
         tab.reload()
-        unsaved = none
+        showing[at] = Showing { game: saved }
+      }
+      4 | 5 if not is_full => {
+        save_unheard(tab, edit saved)
+        for edit it in showing { it.has_missed_a_save = true }
       }
       else => {
-        if tab.is_visible("Dismiss") { tab.click("Dismiss") }
-        next = make_a_move(tab, unsaved else saved, edit rng)
-        if is_full {
-          unsaved = next
+        next = make_a_move(tab, showing[at].game, edit rng)
+        if showing[at].has_missed_a_save {
+          if tab.is_visible("Never mind") { tab.click("Never mind") }
+          showing[at] = Showing { game: saved }
+        } else if is_full {
+          showing[at] = Showing { game: next, is_unsaved: true }
         } else {
           saved = next
-          unsaved = none
+          showing.fill(Showing { game: saved })
         }
       }
     }
 
-    expect is_showing(tab, unsaved else saved) and is_warned(tab) == (unsaved is not none)
+    for place, it in showing {
+      expect is_showing(tabs[place], it.game) and is_warned(tabs[place]) == it.is_unsaved
+    }
   }
+
+  expect is_showing(open_tab("/"), saved)
 }
