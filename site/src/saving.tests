@@ -48,8 +48,8 @@ fn make_a_move(tab: BrowserTab, take game: Game, edit rng: random.Rng) -> Game {
   }
 }
 
-// A third tab asks a question, and neither of the others hears of it. Its idle `reopen` keeps this
-// save apart from any that they could have made.
+// A third tab asks a question, and `tab` alone doesn't hear of it. The idle `reopen` keeps this
+// save apart from any that `tab` could have made.
 fn save_unheard(tab: BrowserTab, edit game: Game) {
   var elsewhere = json.decode<Saved>(tab.stored(:local, "registry") else panic("nothing was saved"))
   elsewhere.moves.extend([:reopen, :ask(:goose, :home)])
@@ -79,7 +79,8 @@ test "each tab shows the saved game or warns, and never saves over play that it 
       }
       4 | 5 if not is_full => {
         save_unheard(tab, edit saved)
-        for edit it in showing { it.has_missed_a_save = true }
+        showing[at].has_missed_a_save = true
+        showing[1 - at] = Showing { game: saved }
       }
       else => {
         next = make_a_move(tab, showing[at].game, edit rng)
