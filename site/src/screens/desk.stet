@@ -25,6 +25,13 @@ view Half(applicant: Applicant) {
   var words: Text = talk.greeting(applicant.who)
   var is_watching = false
 
+  task greet_again {
+    restart on office.setbacks
+
+    @is_watching = false
+    @words = talk.greeting(@who)
+  }
+
   fn ask(question: Question) {
     if not office.play(:ask(@who, question)) { return }
     @is_watching = question == :habit(:manner)

@@ -20,6 +20,12 @@ pub view Interview(applicant: Applicant, on.ask: Question, on.ask_why) {
   live who = applicant.who
   var challenged: Habit? = none
 
+  task drop_the_challenge {
+    restart on office.setbacks
+
+    @challenged = none
+  }
+
   <section class="paper interview" aria-label="Notes on {names.name(@who)}">
     for i, question in questions key i {
       is_asked = office.sitting.has_asked(@who, question)
