@@ -1,7 +1,9 @@
-// These press one spot again and again in Chromium, where "Take back" was at first.
+// "Take back" has to stay where it is, so that one spot can be pressed again and again.
 import test_tabs { BrowserTab, css, wait }
 import ../rules/deal
-import ../rules/samples { stamping }
+import ../rules/samples { asking_about_home, stamping, uncovering }
+import ../rules/sitting { Move }
+import ../words/names { pair_name }
 import ./clerk { call, open_after, uncover }
 
 with test_tabs
@@ -44,4 +46,56 @@ test "the spot holds when the first press brings a line back" {
   tab.click("Put them away")
   scroll_to_the_foot(tab)
   expect tab.count(css(".entry")) == 5 and press_one_spot(tab, 7) == [6, 5, 4, 3, 2, 1, 0]
+}
+
+// Day 6, with its new pairs stamped and struck out, and then its old ones stamped. Taking that back
+// changes every line, forecast, stamp and warning that a register can bring.
+fn open_a_long_history(width: Int, height: Int) -> BrowserTab {
+  day = deal.deal(6)
+  research = uncovering(day, day.secrets()) + asking_about_home(day.queue().map(pair => pair.witch))
+  striking = day.secrets().map(pair => Move.strike(pair))
+  tab = open_after(6, research + stamping(day.secrets()) + striking + stamping(day.queue()))
+  tab.resize(width, height)
+  tab
+}
+
+// Every other press isn't saved, so the warning of that comes and goes too.
+fn expect_no_movement(tab: BrowserTab, button: Str) {
+  wait(1s)
+  places = tab.bounding_boxes(css("html, {button}"))
+  tab.hover(css(button))
+  for press in 0..19 {
+    tab.set_storage_full(press % 2 == 0)
+    tab.pointer_down()
+    tab.pointer_up()
+    expect tab.bounding_boxes(css("html, {button}")) == places
+  }
+
+  expect tab.is_disabled(css(button))
+}
+
+// If the page keeps its height and the button its place, then it stays put at any scroll.
+test "whatever is taken back, at any ticket, neither the button nor the page's foot moves" {
+  set_time_limit(120s)
+  tab = open_a_long_history(each(320, 620, 1280), 700)
+  call(tab, pair_name(each(deal.deal(6).queue())))
+  scroll_to_the_foot(tab)
+  expect_no_movement(tab, at_the_desk)
+}
+
+test "whatever is taken back on the Scales, their button stays put, in a window of any height" {
+  set_time_limit(120s)
+  tab = open_a_long_history(each(320, 1024), each(700, 2600))
+  tab.click("Scales")
+  expect_no_movement(tab, ".scales .take-back")
+}
+
+test "Take back goes on working when its own press brings the warning over it" {
+  set_time_limit(120s)
+  tab = open_after(1, stamping(deal.deal(1).queue()))
+  place = tab.bounding_box(css(at_the_desk))
+  tab.resize(1280, (place.y + place.height).to_int() else panic("it isn't on the page"))
+  tab.set_storage_full(true)
+  expect press_one_spot(tab, 3) == [5, 4, 3]
+  expect tab.bounding_box(clerk.warning()).overlaps(tab.bounding_box(css(at_the_desk)))
 }
