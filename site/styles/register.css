@@ -8,7 +8,9 @@
 .pairing.new { background: #f9e4dc; }
 .pairing header { display: flex; align-items: center; gap: 0.6rem; line-height: 1.15; }
 .pairing h2 { font-size: 1.05rem; line-height: inherit; }
-.pairing footer { display: flex; align-items: center; justify-content: center; min-height: 2rem; }
+.pairing footer { display: grid; place-items: center; min-height: 2rem; }
+.pairing footer::before { content: attr(data-longest); visibility: hidden; }
+.pairing footer::before, .pairing footer > * { grid-area: 1 / 1; }
 .pairing footer button { width: 100%; height: 2rem; min-height: 0; }
 
 .outlook { margin-block: 0.35rem; padding: 0; font-size: 0.9rem; line-height: 1.3; list-style: none; }
@@ -17,7 +19,7 @@
 .outlook .good { color: var(--moss); }
 .outlook .bad { color: var(--wax); }
 .outlook .unknown, .obstacle, .blank { color: var(--faded-ink); font-style: italic; }
-.obstacle { font-size: 0.88rem; line-height: 1.2; text-align: center; }
+.obstacle, .pairing footer::before { font-size: 0.88rem; font-style: italic; line-height: 1.2; text-align: center; }
 
 .stamp {
   padding: 0 0.7rem;
@@ -34,16 +36,33 @@
 
 @keyframes thump { from { opacity: 0; scale: 2.2; } }
 
-.book { border-inline-start: 7px solid var(--wax); }
+/* The book keeps its height whatever is in it, so that the page doesn't move under "Take back". */
+.book { container-type: inline-size; border-inline-start: 7px solid var(--wax); }
+.book h3 { font-variant-numeric: tabular-nums; }
 .book header { display: flex; flex-wrap: wrap; align-items: center; justify-content: space-between; gap: 0 0.4rem; margin-block-end: 0.2rem; }
 .book .take-back { height: 1.8rem; min-height: 0; padding-inline: 0.45rem; background: var(--paper-dark); font-size: 0.85rem; }
-.book ol { padding: 0; list-style: none; }
-.book li { display: flex; align-items: center; justify-content: space-between; min-height: 1.6rem; margin: 0; border-block-end: 1px solid var(--rule); }
+.book :is(ol, .blank) { --row: 1.6rem; line-height: 1.1; }
+.book .blank { display: flex; align-items: center; height: var(--row); margin-block-end: calc(-1 * var(--row)); }
+
+.book ol {
+  min-height: calc(var(--tickets) * var(--row));
+  padding: 0;
+  background: linear-gradient(to top, var(--rule) 1px, transparent 1px) 0 0 / 100% var(--row);
+  list-style: none;
+}
+
+.book li { display: flex; align-items: center; justify-content: space-between; gap: 0.3rem; min-height: var(--row); margin: 0; }
 .book .entry { color: #23408a; font-style: italic; }
 .book .forecast { margin-block-start: 0.4rem; font-size: 0.95rem; }
 .book .close { width: 100%; margin-block-start: 0.6rem; }
 .book .close:not(.primary) { background: var(--paper-dark); }
-.book .link { font-size: 0.85rem; }
+.book .link { flex: none; font-size: 0.85rem; }
+
+/* Here a line or the forecast may have to wrap, so each has room to. */
+@container (width < 16.5rem) {
+  .book :is(ol, .blank) { --row: 2.4rem; }
+  .book .forecast b { display: block; }
+}
 
 .ticket-marks { position: absolute; inset: 0.45rem 0.5rem auto auto; display: grid; gap: 0.2rem; color: var(--brass); }
 [aria-selected="true"] .ticket-marks { color: var(--wax); }

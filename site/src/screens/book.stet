@@ -44,13 +44,13 @@ pub view Book() {
   }
 
   <section class="paper book" aria-label="The register" tabindex="-1">
-    // The button is above the lines, so that it stays under the pointer as they come and go.
     <header>
       <h3>"The register · {@pairs.size} of {office.queue.size}"</h3>
       <TakeBack/>
     </header>
     if @pairs.is_empty() { <p class="blank">"Nobody has been registered yet."</p> }
-    <ol>
+    // There's always room for a full register, so "Take back" doesn't move as lines come and go.
+    <ol style.--tickets="{office.queue.size}">
       for pair in @pairs key pair_name(pair) {
         <li>
           <span class="entry">

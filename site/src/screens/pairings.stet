@@ -29,7 +29,8 @@ view Pairing(pair: Pair) {
       </div>
     </header>
     <Outlook pair={pair}/>
-    <footer>
+    // There's always room for the longest obstacle, so "Take back" doesn't move as one comes and goes.
+    <footer data-longest={obstacle(pair, who => other_partner(who, pair))}>
       if @is_registered {
         <span class="stamp">"Registered"</span>
       } else if office.sitting.can_stamp(pair) {
@@ -42,15 +43,22 @@ view Pairing(pair: Pair) {
           "Register"
         </button>
       } else {
-        <p class="obstacle">{obstacle(pair)}</p>
+        <p class="obstacle">{obstacle(pair, who => office.sitting.register.partner_of(who))}</p>
       }
     </footer>
   </section>
 }
 
-fn obstacle(pair: Pair) -> Text {
+// Whom else `who` could be registered with, as far as the clerk knows.
+fn other_partner(who: Character, pair: Pair) -> Character? {
+  secret = try office.sitting.confessed_pair(who)
+  applicant = office.day.applicant(who)
+  if pair == secret { applicant.on_paper } else { applicant.bonded }
+}
+
+fn obstacle(pair: Pair, partner_of: fn(Character) -> Character?) -> Text {
   taken = [pair.witch, pair.animal].filter_map(who => {
-    "{name(who)} is registered with {name(try office.sitting.register.partner_of(who))}."
+    "{name(who)} is registered with {name(try partner_of(who))}."
   })
 
   taken.join(" ")
