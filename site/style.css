@@ -14,7 +14,7 @@
 :root {
   --font-sans: "Iowan Old Style", "Palatino Linotype", Palatino, Georgia, "Liberation Serif", serif;
   --font-heading: var(--font-sans);
-  --font-size: 16px;
+  --font-size: 1rem;
   --radius: 6px;
 
   --night: #1d1527;

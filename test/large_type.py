@@ -11,8 +11,6 @@ WINDOWS = [(390, 24), (320, 20), (320, 16), (810, 16)]
 # Between them, these days have the whole cast, a circle of four tickets and a three-digit number.
 DAYS = [6, 1, 2, 365]
 
-TOPICS = ["manner", "fear", "appetite"]
-
 # Lists what's wrong with the open dialog, or else with the page.
 FAULTS = """typeSize => {
     const root = document.documentElement, screen = document.querySelector(":modal") ?? document.body;
@@ -21,9 +19,17 @@ FAULTS = """typeSize => {
     const overlap = (a, b) => Math.min(a.right, b.right) - Math.max(a.left, b.left) > 0.5
         && Math.min(a.bottom, b.bottom) - Math.max(a.top, b.top) > 0.5;
 
+    // A stamp is at its largest as its entrance begins.
+    const entrances = all(".stamp").map(it => {
+        it.style.animation = "none";
+        boxOf(it);
+        it.style.animation = "";
+        return it.getAnimations()[0];
+    });
     const scrollers = all("*").filter(it => getComputedStyle(it).overflowX == "auto");
     for (const it of [root, screen, ...scrollers])
         if (it.scrollWidth > it.clientWidth) faults.add(`${it.className || it.localName} scrolls sideways`);
+    entrances.forEach(it => it.finish());
 
     const faces = all(".cameo").map(boxOf);
     for (const it of all(".ticket-number, .ticket-marks svg"))
@@ -62,14 +68,13 @@ def solving(tickets):
     moves = []
     for people, suspects in [(witches, animals), (animals, witches)]:
         for who in people:
-            for topic in TOPICS:
+            for topic in ["manner", "fear", "appetite"]:
                 moves.append({"ask": [who, {"habit": topic}]})
                 moves += [{"challenge": {"who": who, "topic": topic, "suspect": it}} for it in suspects]
     return moves
 
 
-def screens(tab, number):
-    """Shows one of the day's screens after another, and yields each one's name."""
+def screens_of_a_day(tab, number):
     tab.open_game(number, [])
     yield "the first ticket, unasked"
     tab.press("Scales")
@@ -91,22 +96,32 @@ def screens(tab, number):
         yield opener
         tab.press(closer)
 
-    tab.open_game(number, stamps[1:] + [{"ask": [tickets[0][0], {"habit": it}]} for it in TOPICS])
-    yield "the first ticket, with habits to challenge"
-    if tab.run("() => { const it = document.querySelector('.whose'); it?.click(); return !!it }"):
-        tab.settle()
-        yield "a challenge"
-        tab.press("Never mind")
-
+    tab.press("Take back")
     tab.press("Close the office")
     yield "the closing question"
     tab.press("Leave them alone")
     tab.run("() => document.querySelectorAll('details').forEach(it => it.open = true)")
     yield "the letters"
 
+
+def screens(tab):
+    """Shows one screen after another, and yields each one's name."""
     tab.run("() => localStorage.clear()")
     tab.load()
     yield "the Registrar's note"
+
+    for label in ["Open the office", "Winifred: Any cravings?", "Challenge Winifred’s appetite"]:
+        tab.press(label)
+        yield f"after {label}"
+    tab.run("() => document.querySelector('.suspects button:has([data-who=bryony])').click()")
+    tab.settle()
+    for label in ["Make the challenge", "Why did you leave Tansy, Bryony?"]:
+        tab.press(label)
+        yield f"after {label}"
+
+    for number in DAYS:
+        for screen in screens_of_a_day(tab, number):
+            yield f"day {number}, {screen}"
 
 
 def main():
@@ -114,11 +129,10 @@ def main():
     with open_browser() as browser:
         for width, type_size in WINDOWS:
             tab = Tab(browser, width, 700, type_size)
-            for number in DAYS:
-                for screen in screens(tab, number):
-                    for fault in tab.run(FAULTS, type_size):
-                        print(f"{width} wide, type of {type_size}, day {number}, {screen}: {fault}")
-                        failures += 1
+            for screen in screens(tab):
+                for fault in tab.run(FAULTS, type_size):
+                    print(f"{width} wide, type of {type_size}, {screen}: {fault}")
+                    failures += 1
     return 1 if failures else 0
 
 

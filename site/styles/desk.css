@@ -176,3 +176,20 @@
   .ask { width: 7.1rem; }
   .ask svg { display: none; }
 }
+
+/* Here a ticket's number and marks don't fit beside its portraits, so they go above them. */
+@media (max-width: 23rem) {
+  .queue [role="tab"] { padding-block-start: 1.4rem; }
+  .queue .ticket-marks { grid-auto-flow: column; inset-block-start: 0.35rem; }
+}
+
+/* A phone with large type. */
+@media (width < 20rem) {
+  .queue { grid-template-columns: repeat(3, minmax(0, 1fr)); }
+  .stage .portrait { width: 36%; }
+  .speech { padding-inline: 0.4rem; }
+  .bubble { padding-inline: 0.6rem; }
+  .question { flex-wrap: wrap; justify-content: space-between; gap: 0.2rem; padding-block: 0.2rem; }
+  .question .note { flex-basis: 100%; order: 1; }
+  .papers dl { grid-template-columns: minmax(0, 1fr); row-gap: 0.1rem; }
+}

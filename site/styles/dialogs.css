@@ -16,7 +16,7 @@ dialog h2:focus, .reason:focus { outline: none; }
 .challenge h2 em { color: #23408a; }
 .challenge ul { display: grid; gap: 0.25rem; padding: 0; list-style: none; }
 .challenge li { margin: 0; }
-dialog footer { display: flex; justify-content: end; gap: 0.5rem; }
+dialog footer { display: flex; flex-wrap: wrap; justify-content: end; gap: 0.5rem; }
 
 .handbook { width: min(42rem, 100vw - 1rem); max-width: none; line-height: 1.35; }
 .handbook section > * + * { margin-block-start: 0.4rem; }
@@ -56,10 +56,17 @@ dialog footer { display: flex; justify-content: end; gap: 0.5rem; }
 .spoken .portrait { flex: none; width: 6rem; }
 .spoken .bubble { box-shadow: 0 1px 4px #0004; }
 .reason { text-align: center; }
+.reason button { height: auto; padding-block: 0.2rem; white-space: normal; }
 .reason .spoken { text-align: start; }
 
 @media (max-width: 44rem) {
   .suspect { grid-template-columns: auto minmax(0, 1fr); font-size: 0.88rem; }
   .suspect .cameo { grid-row: span 2; }
   .spoken .portrait { width: 4.5rem; }
+}
+
+/* A phone with large type. */
+@media (width < 20rem) {
+  dialog { padding-inline: 0.75rem; }
+  .spoken .portrait { width: 3.2rem; }
 }

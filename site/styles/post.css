@@ -45,7 +45,7 @@
 .letter p { margin-block-start: 0.55rem; }
 .letter header { display: flex; justify-content: center; gap: 0.5rem; }
 .letter figure { margin: 0; }
-.letter .portrait { width: 7.5rem; }
+.letter .portrait { width: min(7.5rem, 37.5vw - 0.5rem); }
 .letter figcaption { display: flex; justify-content: center; gap: 0.1rem; margin-block-start: 0.45rem; }
 .letter .heart { color: #a8946c; }
 .letter .heart.full { color: var(--wax); }

@@ -1,4 +1,4 @@
-.decisions { display: grid; grid-template-columns: repeat(auto-fit, minmax(17rem, 1fr)); gap: 0.6rem; align-items: start; }
+.decisions { display: grid; grid-template-columns: repeat(auto-fit, minmax(min(17rem, 100%), 1fr)); gap: 0.6rem; align-items: start; }
 .decisions .paper:focus { outline: none; }
 
 .next { grid-column: 1 / -1; }
@@ -36,6 +36,9 @@
 
 @keyframes thump { from { opacity: 0; scale: 2.2; } }
 
+/* A stamp that's on its way down mustn't widen the page. */
+.pairing, .option { overflow-x: clip; }
+
 /* The book keeps its height whatever is in it, so that the page doesn't move under "Take back". */
 .book { container-type: inline-size; border-inline-start: 7px solid var(--wax); }
 .book h3 { font-variant-numeric: tabular-nums; }
@@ -64,5 +67,5 @@
   .book .forecast b { display: block; }
 }
 
-.ticket-marks { position: absolute; inset: 0.45rem 0.5rem auto auto; display: grid; gap: 0.2rem; color: var(--brass); }
+.ticket-marks { position: absolute; inset: 0.45rem 0.3rem auto auto; display: grid; gap: 0.2rem; color: var(--brass); }
 [aria-selected="true"] .ticket-marks { color: var(--wax); }

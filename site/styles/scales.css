@@ -66,7 +66,7 @@
 .option.new { background: #f9e4dc; }
 .option p { grid-column: 1; }
 .option .kind { color: var(--faded-ink); font-size: 0.85rem; font-style: italic; }
-.share::after { content: " \2665\FE0E" / ""; color: var(--wax); }
+.share .figure-of-hearts::after { content: " \2665\FE0E" / ""; color: var(--wax); }
 .option .cost { grid-area: 4 / 1 / auto / -1; color: var(--wax); font-size: 0.85rem; }
 .option .link { grid-area: 4 / 2; justify-self: center; min-height: 1.5rem; font-size: 0.85rem; }
 .option :is(.choose, .stamp) { grid-area: 1 / 2 / span 3; }
@@ -76,4 +76,13 @@
   .scales { padding: 0.7rem 0.5rem; }
   .circle { grid-template-columns: minmax(0, 1fr); padding-inline: 0.35rem; }
   .ring { --cameo: 2.5rem; --gap: 1.9rem; font-size: 0.95rem; }
+}
+
+/* On a phone with large type, the pictures and the margins give way to the names. */
+@media (width < 20rem) {
+  .scales { width: calc(100vw - 0.5rem); padding-inline: 0.3rem; }
+  .scales footer button { padding-inline: 0.4rem; font-size: 0.9rem; }
+  .circle { padding-inline: 0.25rem; }
+  .ring { --cameo: 1.8rem; --gap: 1.3rem; }
+  .seat { gap: 0.2rem; }
 }
