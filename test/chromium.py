@@ -65,12 +65,12 @@ class Browser:
 class Tab:
     """A tab with this window and default type."""
 
-    def __init__(self, browser, width, height, type_size=16):
+    def __init__(self, browser, width, height, type_size=16, pixel_ratio=1):
         self.browser = browser
         target = browser.send("Target.createTarget", {"url": "about:blank"})
         self.session = browser.send("Target.attachToTarget", {**target, "flatten": True})
         self.send("Emulation.setDeviceMetricsOverride",
-                  width=width, height=height, deviceScaleFactor=1, mobile=False)
+                  width=width, height=height, deviceScaleFactor=pixel_ratio, mobile=False)
         self.type_size = type_size
         self.load()
 
@@ -118,3 +118,15 @@ class Tab:
     def call(self, ticket):
         self.run("at => document.querySelectorAll('[role=tab]')[at].click()", ticket - 1)
         self.settle()
+
+
+def solving(tickets):
+    """Moves that ask every question and make every challenge, and so uncover every bond."""
+    witches, animals = zip(*tickets)
+    moves = []
+    for people, suspects in [(witches, animals), (animals, witches)]:
+        for who in people:
+            for topic in ["manner", "fear", "appetite"]:
+                moves.append({"ask": [who, {"habit": topic}]})
+                moves += [{"challenge": {"who": who, "topic": topic, "suspect": it}} for it in suspects]
+    return moves

@@ -3,7 +3,7 @@
 import sys
 
 sys.dont_write_bytecode = True
-from chromium import Tab, open_browser
+from chromium import Tab, open_browser, solving
 
 # Each is a width and a size of type. The last is where a single row of tickets is at its tightest.
 WINDOWS = [(390, 24), (320, 20), (320, 16), (810, 16)]
@@ -60,18 +60,6 @@ FAULTS = """typeSize => {
     }
     return [...faults];
 }"""
-
-
-def solving(tickets):
-    """Moves that ask every question and make every challenge, and so uncover every bond."""
-    witches, animals = zip(*tickets)
-    moves = []
-    for people, suspects in [(witches, animals), (animals, witches)]:
-        for who in people:
-            for topic in ["manner", "fear", "appetite"]:
-                moves.append({"ask": [who, {"habit": topic}]})
-                moves += [{"challenge": {"who": who, "topic": topic, "suspect": it}} for it in suspects]
-    return moves
 
 
 def screens_of_a_day(tab, number):
