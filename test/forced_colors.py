@@ -3,7 +3,7 @@
 import sys
 
 sys.dont_write_bytecode = True
-from chromium import Tab, open_browser
+from chromium import Tab, open_browser, solving
 
 # Reads each line from a picture of the window, and says how it looks. A color is plain to see if its
 # contrast with what's beside it is at least 3 to 1.
@@ -49,7 +49,6 @@ KEY = {"on paper": "solid", "uncovered": "dashed", "registered": "no line on a b
 
 
 def expect_looks(tab, colors, wanted):
-    tab.press("Scales")
     looks = tab.run(LOOKS, tab.send("Page.captureScreenshot")["data"])
     wrong = {line: looks[line] for line, look in {**KEY, **wanted}.items() if looks[line] != look}
     assert not wrong, f"in {colors} forced colors: {wrong}"
@@ -61,9 +60,29 @@ def one_bond_registered(tab, colors):
         {"challenge": {"who": "goose", "topic": "appetite", "suspect": "bryony"}},
         {"stamp": {"witch": "bryony", "animal": "goose"}},
     ])
+    tab.press("Scales")
     expect_looks(tab, colors, {
         "Hester & Winifred": "solid", "Bryony & Tansy": "solid", "Bryony & Winifred": "dashed on a band",
     })
+
+
+def every_line_as_its_pairing_says(tab, colors):
+    """Day 6 has circles of one, two and four tickets, whose lines are seen registered and not."""
+    tab.open_game(6, [])
+    tab.open_game(6, solving(tab.tickets()))
+    tab.press("Scales")
+    for preset in ["As on paper", "Let the swaps stand"]:
+        tab.run("""preset => document.querySelectorAll(`[aria-label^="${preset}"]`)
+            .forEach(it => it.click())""", preset)
+        tab.settle()
+        pairings = tab.run("""() => [...document.querySelectorAll(".option")]
+            .map(it => [it.ariaLabel, it.textContent])""")
+        assert len(pairings) == 13 and sum("Registered" in words for _, words in pairings) == 6
+        expect_looks(tab, colors, {
+            pair: ("solid" if "On paper" in words else "dashed")
+                + (" on a band" if "Registered" in words else "")
+            for pair, words in pairings
+        })
 
 
 with open_browser() as browser:
@@ -73,4 +92,5 @@ with open_browser() as browser:
             {"name": "forced-colors", "value": "active"},
             {"name": "prefers-color-scheme", "value": colors},
         ])
+        every_line_as_its_pairing_says(tab, colors)
         one_bond_registered(tab, colors)
