@@ -55,6 +55,7 @@
 }
 
 .book li { display: flex; align-items: center; justify-content: space-between; gap: 0.3rem; min-height: var(--row); margin: 0; }
+@media (forced-colors: active) { .book li { border-block-end: 1px solid; } }
 .book .entry { color: #23408a; font-style: italic; }
 .book .forecast { margin-block-start: 0.4rem; font-size: 0.95rem; }
 .book .close { width: 100%; margin-block-start: 0.6rem; }

@@ -34,6 +34,14 @@
 .threads .uncovered { stroke: var(--wax); stroke-width: 2.5; stroke-dasharray: 5 3; }
 .threads .registered { stroke: var(--brass); stroke-width: 12; }
 
+/* A browser that forces the background leaves a drawing's colors alone. */
+@media (forced-colors: active) {
+  .threads .on-paper { stroke: CanvasText; }
+  .threads .uncovered { stroke: LinkText; }
+  .threads .registered { stroke: Highlight; }
+  .threads .registered + path { stroke: HighlightText; }
+}
+
 .seat { position: relative; display: flex; flex-direction: row-reverse; grid-column: 1; align-items: center; gap: 0.4rem; line-height: 1.15; text-align: end; }
 .seat.right { flex-direction: row; grid-column: 2; text-align: start; }
 .ring:has(.seat ~ .seat ~ .seat) .seat { min-height: calc(var(--cameo) + 2.2rem); }
