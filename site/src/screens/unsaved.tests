@@ -22,7 +22,6 @@ test "each move that isn't saved leaves a warning, and the Scales' buttons work 
   tab.click("Register Hester & Winifred")
   expect is_warning_in_view(tab, width, height)
 
-  if tab.is_visible("Dismiss") { tab.click("Dismiss") }
   call(tab, "Griselda & Russet")
   tab.click("Register Griselda & Russet")
   expect is_warning_in_view(tab, width, height)
