@@ -10,7 +10,7 @@ A small detective game, in HTML and SVG. You're the clerk who registers witches 
 There are 365 days, each with the same queue for everyone. The Handbook has the details, and the Casebook gathers what you've found. The day that you're on is saved in the browser.
 
     stet run --watch    # serves it at http://127.0.0.1:8080
-    stet test           # a few of the tests need Chromium
+    stet test           # a few of the tests need Chromium, and --scripts needs Python too
     stet prove
     stet release        # writes the site to site/dist
 
@@ -74,7 +74,11 @@ The report's seals are compared with those of the first closing, on days and mov
 
 Every word on the Scales is compared with what follows from the clerk's notes alone, on days and notes that are drawn at random. Their drawing is measured on day 6, from 320 to 1024 pixels wide, and its eight pairings are chosen by keyboard.
 
-"Take back" is compared with a clerk's memory of the register, over random presses in two tabs on two days. It's measured on the Scales at 320 pixels wide, and pressed by keyboard.
+"Take back" is compared with a clerk's memory of the register, over random presses in two tabs on two days. It's measured on the Scales at 320 pixels wide, and pressed by keyboard. Its place is measured through a long history on day 6, at every ticket and three widths.
+
+What each tab shows, and whether it warns, are compared with a model, over random play in two tabs while storage fills and empties and saves go unheard. The warning's place is measured on every screen of the office and the letters, at two sizes.
+
+Two scripts in test/ change the browser's own settings. One measures every word in large type, on four days that have the whole cast. The other reads the Scales' lines from their pixels, in dark and light forced colors. All the measuring was done in Liberation Serif, and a much wider font may not fit.
 
 These are tried on examples: the letters' openings, admissions and complaints, the question at closing, saving, games that were saved by earlier releases, saves that can't be read, several tabs at once, starting a day over, four widths of screen, and all that the page shows. Six days are solved through the page, from only what's on the screen.
 
@@ -96,6 +100,18 @@ Tests check that each of the cast gets their own drawing, and which animation ea
 - The calendar opens blank, so that no day is wiped until a number has been typed.
 - Tabs share one game. A press in a tab that has missed a save only brings it up to date. "Close the office?" goes away if another tab starts a day, and is asked again if that tab has left someone else out. At the first closing, it's asked again if anything that it said has changed.
 
+### When a save fails
+
+- After any move, either a reload gives back the game on screen, or the page says that it isn't saved. A tab never saves over play that it hasn't shown.
+- Play goes on, and a warning stays at the foot of the window, above any dialog, until the game on screen is the saved one. It can't be dismissed. Presses go through it, and the page and the dialogs leave room for it.
+- If no other tab has saved meanwhile, the tab keeps its moves, and saves them with its next one. That's so even if the storage was cleared to make room.
+- If another tab has saved, that game wins, and the unsaved moves go, with any answer or challenge that's on screen. The tab shows the saved game by its next press at the latest, and saves as usual from then on.
+
+### Type and colors
+
+- All the text follows the browser's default size of type. With up to 24 pixels at 390 wide, and up to 20 at 320 wide, nothing scrolls sideways, no name or figure is cut off, and no ticket number overlaps a portrait.
+- In forced colors, dark or light, the Scales draw in the system's colors. A pairing on paper is still a solid line, an uncovered bond is dashed, and a registered one lies on a broad band.
+
 ### The Scales, and closing
 
 - The Scales can be consulted while the office is open, and are put away if another tab closes it or starts a day. They give away nothing that the clerk hasn't found out, never recommend a pairing, and never give the most hearts possible.
@@ -110,12 +126,13 @@ Tests check that each of the cast gets their own drawing, and which animation ea
 ### Taking back
 
 - "Take back" is in the register at the desk, and on the Scales. It puts the register back as it was before the last press that changed it, with the same lines in the same order. It doesn't ask first, and is disabled when there's nothing to take back.
+- It stays in one place as it's pressed, wherever the page is scrolled to, and whichever ticket is at the desk. For that, the register always has a ruled line for each ticket.
 - The presses that count are Register, Strike out, Choose, "As on paper" and "Let the swaps stand". Each is taken back whole, and one that changed nothing doesn't count.
 - Pressing it again goes one press further back, as far as the empty register that the day began with. Taking back can't itself be taken back, and there's no redo.
 - It works the same after a reload, and from any tab. Starting a day leaves nothing to take back.
 - Only the register goes back: notes, confessions and complaints stay. After "Turn back the year", it reaches the presses from before the closing too, and the seals stay as they were.
 - Games that were saved before there was a "Take back" open as they were. For what was done in them until then, each line that was stamped or struck out counts as one press, even if one press on the Scales changed several.
-- The release before this one can't read a game in which the Scales or "Take back" have since been pressed. A tab that was left open on it says that it can't save, and needs a reload. If that release is loaded again, it starts afresh, and its first move replaces the game.
+- A release from before "Take back" can't read a game in which the Scales or "Take back" have since been pressed. A tab that was left open on it says that it can't save, and needs a reload. If that release is loaded again, it starts afresh, and its first move replaces the game.
 
 ## The code
 
@@ -123,7 +140,7 @@ In site/src/, rules/ has no vars or views, and office.stet holds the state. word
 
 It uses Stet's look, icons, tabs, dialogs and data table. It leaves these parts:
 - **The data table, on the Scales,** because a circle has at most eight pairings, which stand beside its drawing, and there's nothing to sort or search.
-- **Toasts,** because every answer and stamp stays where it was made, and "Take back" is the undo.
+- **Toasts,** because every answer and stamp stays where it was made, and "Take back" is the undo. The warning of unsaved moves isn't one either, since a toast can be dismissed, and covers the corner where the Scales have a button.
 - **Tooltips,** because every button has its words on it.
 - **The combobox,** because there are at most six suspects, whose habits have to be seen side by side.
 - **Shortcuts,** because the arrow keys already move along the queue, and the other actions each belong to one applicant.
