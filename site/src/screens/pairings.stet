@@ -29,7 +29,7 @@ view Pairing(pair: Pair) {
       </div>
     </header>
     <Outlook pair={pair}/>
-    // There's always room for the longest obstacle, so "Take back" doesn't move as one comes and goes.
+    // There's always room for the longest obstacle, so that none moves "Take back".
     <footer data-longest={obstacle(pair, who => other_partner(who, pair))}>
       if @is_registered {
         <span class="stamp">"Registered"</span>
