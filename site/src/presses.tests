@@ -6,7 +6,7 @@ import ./office { Saved }
 import ./rules/cast { Pair }
 import ./rules/deal
 import ./rules/samples
-import ./rules/sitting { Challenge, Move }
+import ./rules/sitting { Move }
 import ./screens/clerk { open_saved }
 
 with test_tabs
@@ -14,12 +14,8 @@ with test_tabs
 type Scene = desk | full_register | closing | challenging | calendar | scales | letters
 
 // The clerk has a confession, a habit that can still be challenged, and a line in the register.
-const morning: List<Move> = [
-  :ask(:goose, :habit(:appetite)),
-  :challenge(Challenge { who: :goose, topic: :appetite, suspect: :bryony }),
-  :ask(:hester, :habit(:appetite)),
-  :stamp(Pair { witch: :dorcas, animal: :rat }),
-]
+const morning: List<Move> = samples.challenging(:goose, :appetite, :bryony)
+  + [Move.ask(:hester, :habit(:appetite)), :stamp(Pair { witch: :dorcas, animal: :rat })]
 
 fn game_for(scene: Scene) -> Saved {
   match scene {

@@ -1,24 +1,15 @@
 import ./deal
-import ./samples { all_endings, sample_day }
-import ./sitting { Challenge, Move, replay }
-import ./traits { Topic }
+import ./samples { all_endings, challenging, challenging_each_clue, sample_day, stamping }
+import ./sitting { Move, replay }
 
-// Puts every habit to its owner's real partner, as long as it's a clue.
-fn uncover_all(day: Day) -> List<Move> {
-  var moves = List<Move>()
-  for who, applicant in day.applicants {
-    for topic in Topic.all.filter(it => applicant.clue(it) is not none) {
-      moves.push(:ask(who, :habit(topic)))
-      moves.push(:challenge(Challenge { who, topic, suspect: applicant.bonded }))
-    }
-  }
-
-  moves
+// This goes on challenging a pair who have confessed, which must bring no complaint.
+fn following_every_clue(day: Day) -> List<Move> {
+  day.applicants.values().flat_map(it => challenging_each_clue(it, it.bonded))
 }
 
 test "those who are left out of the register write alone" {
   day = sample_day()
-  done = replay(day, uncover_all(day) + [:stamp(Pair { witch: :agatha, animal: :cat })])
+  done = replay(day, following_every_clue(day) + [:stamp(Pair { witch: :agatha, animal: :cat })])
   expect households(done).map(home => (home.writer, home.partner, home.hearts())) == [
     (:agatha, :cat, 6), (:toad, none, 1), (:bryony, none, 1), (:hester, none, 2), (:adder, none, 2),
   ]
@@ -28,29 +19,28 @@ test "those who are left out of the register write alone" {
 
 test "the seals are earned separately" {
   day = sample_day()
-  stamps = (day.secrets() + [day.queue()[2]]).map(pair => Move.stamp(pair))
-  perfect = replay(day, uncover_all(day) + stamps)
+  stamps = stamping(day.secrets() + [day.queue()[2]])
+  perfect = replay(day, following_every_clue(day) + stamps)
 
   // Agatha and the cat have 6 hearts, Bryony and the toad 4, and Hester and the adder 8.
   expect most_hearts(day) == 18
   expect Seal.all.map(seal => has_earned(perfect, seal)) == [true, true, true]
   expect Seal.all.map(seal => has_earned(Sitting(day), seal)) == [false, false, false]
 
-  slip = Challenge { who: :hester, topic: :fear, suspect: :cat }
-  rude = replay(day, uncover_all(day) + [:ask(:hester, :habit(:fear)), :challenge(slip)])
+  rude = replay(day, following_every_clue(day) + challenging(:hester, :fear, :cat))
   expect Seal.all.map(seal => has_earned(rude, seal)) == [true, false, false]
 }
 
 test "one confession and no complaint earns the Light Touch alone" {
   day = sample_day()
-  partway = replay(day, uncover_all(day)[..2])
+  partway = replay(day, following_every_clue(day)[..2])
   expect partway.uncovered.size == 1
   expect Seal.all.map(seal => has_earned(partway, seal)) == [false, true, false]
 }
 
 test "the most hearts are what the best of all possible stampings brings" {
   day = deal.deal(each(1..=12))
-  start = replay(day, uncover_all(day))
+  start = replay(day, following_every_clue(day))
   pairs = day.queue() + day.secrets()
 
   var best = 0
@@ -70,7 +60,7 @@ test "on every day, the Kind Heart is for the best register and not the next bes
   set_time_limit(120s)
   for number in 1..=deal.last_day {
     day = deal.deal(number)
-    endings = all_endings(replay(day, uncover_all(day)), day.queue() + day.secrets())
+    endings = all_endings(replay(day, following_every_clue(day)), day.queue() + day.secrets())
 
     // This counts one by one, where the report counts by households.
     totals = endings.map(

@@ -46,14 +46,21 @@ pub fn asking_about_home(people: [Character]) -> List<Move> {
 
 pub fn stamping(pairs: [Pair]) -> List<Move> { pairs.map(pair => Move.stamp(pair)) }
 
-// Follows up one clue to each of these bonds.
+// A habit has to be asked about before it can be challenged.
+pub fn challenging(who: Character, topic: Topic, suspect: Character) -> List<Move> {
+  [:ask(who, :habit(topic)), :challenge(Challenge { who, topic, suspect })]
+}
+
+pub fn challenging_each_clue(applicant: Applicant, suspect: Character) -> List<Move> {
+  clues = Topic.all.filter(topic => applicant.clue(topic) is not none)
+  clues.flat_map(topic => challenging(applicant.who, topic, suspect))
+}
+
+// Asks about one clue to each of these bonds, and names the right partner.
 pub fn uncovering(day: Day, bonds: [Pair]) -> List<Move> {
   bonds.flat_map(bond => {
     informant = day.informant(bond)
-    who = informant.who
-    topic =
-      Topic.all.first_where(it => informant.clue(it) is not none) else panic("there's no clue")
-    [Move.ask(who, :habit(topic)), :challenge(Challenge { who, topic, suspect: informant.bonded })]
+    challenging_each_clue(informant, informant.bonded)[..2]
   })
 }
 

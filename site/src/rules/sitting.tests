@@ -1,14 +1,10 @@
-import ./samples { sample_day }
+import ./samples { challenging, sample_day }
 
 const on_paper = Pair { witch: :agatha, animal: :toad }
 const secret = Pair { witch: :agatha, animal: :cat }
 
-fn accuse(who: Character, topic: Topic, suspect: Character) -> List<Move> {
-  [:ask(who, :habit(topic)), :challenge(Challenge { who, topic, suspect })]
-}
-
 test "the right suspect for a clue brings a confession, for both halves" {
-  sitting = replay(sample_day(), accuse(:agatha, :fear, :cat))
+  sitting = replay(sample_day(), challenging(:agatha, :fear, :cat))
   expect sitting.confessed_pair(:agatha) == secret and sitting.confessed_pair(:cat) == secret
   expect sitting.confessed_pair(:toad) is none and sitting.complaints.size == 0
 }
@@ -18,7 +14,7 @@ test "a fading habit brings a complaint, even with the right suspect" {
   expect judge(day.applicant(:agatha), :appetite, :cat) == :accounted_for(:toad)
   expect judge(day.applicant(:hester), :fear, :cat) == :accounted_for(:goat)
 
-  sitting = replay(day, accuse(:agatha, :appetite, :cat))
+  sitting = replay(day, challenging(:agatha, :appetite, :cat))
   expect sitting.uncovered.size == 0 and sitting.complaints.size == 1
 }
 
@@ -30,18 +26,19 @@ test "a habit that the partner on paper has too brings a confession only for a s
 }
 
 test "the same wrong suspect, named twice, is one complaint" {
-  sitting = replay(sample_day(), accuse(:bryony, :fear, :adder) + accuse(:bryony, :fear, :adder))
+  sitting =
+    replay(sample_day(), challenging(:bryony, :fear, :adder) + challenging(:bryony, :fear, :adder))
   expect sitting.uncovered.size == 0 and sitting.complaints.size == 1
 }
 
 test "a habit can't be challenged before it has been noted" {
-  sitting = replay(sample_day(), accuse(:agatha, :fear, :cat)[1..])
+  sitting = replay(sample_day(), challenging(:agatha, :fear, :cat)[1..])
   expect sitting.uncovered.size == 0 and sitting.complaints.size == 0
 }
 
 test "a new pairing is registered only once it's uncovered, and both halves are free" {
   var sitting = replay(sample_day(), [:stamp(secret), :stamp(on_paper)])
-  for move in accuse(:agatha, :fear, :cat) + [:stamp(secret)] { sitting.play(move) }
+  for move in challenging(:agatha, :fear, :cat) + [:stamp(secret)] { sitting.play(move) }
   expect sitting.register.pairs == [on_paper]
 
   sitting.play(:strike(on_paper))
@@ -57,7 +54,7 @@ test "an amendment strikes out first, and then stamps only what the desk could" 
     added: [secret, on_paper, hidden, faithful, faithful],
   }
 
-  moves = accuse(:agatha, :fear, :cat) + [:stamp(on_paper), :amend(amendment)]
+  moves = challenging(:agatha, :fear, :cat) + [:stamp(on_paper), :amend(amendment)]
   expect replay(sample_day(), moves).register.pairs == [secret, faithful]
 }
 

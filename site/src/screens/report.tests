@@ -1,25 +1,16 @@
 // Draws whole days of moves, and reads the report that the page gives on them.
-import json
 import test_tabs { BrowserTab, css }
-import ../rules/cast { Character }
 import ../rules/day { Day }
 import ../rules/deal { DayNumber }
-import ../rules/sitting { Challenge, Move }
-import ./clerk { open_saved }
+import ../rules/samples { challenging_each_clue }
+import ../rules/sitting { Move }
+import ./clerk { open_after }
 
 with test_tabs
 
 // Moves that are drawn blindly seldom do anything, so each step picks from the day's own queue.
 type Step = uncover(u8) | blunder(u8) | stamp(u8) | strike(u8)
 type Steps = List<Step> where it.size <= 12
-
-fn challenges(applicant: Applicant, suspect: Character) -> List<Move> {
-  who = applicant.who
-  Topic.all.filter(topic => applicant.clue(topic) is not none).flat_map(topic => [
-    Move.ask(who, :habit(topic)),
-    :challenge(Challenge { who, topic, suspect }),
-  ])
-}
 
 fn moves_for(day: Day, step: Step) -> List<Move> {
   informants = day.secrets().map(pair => day.informant(pair))
@@ -28,11 +19,11 @@ fn moves_for(day: Day, step: Step) -> List<Move> {
   match step {
     :uncover(pick) => {
       informant = informants[Int(pick) % informants.size]
-      challenges(informant, informant.bonded)
+      challenging_each_clue(informant, informant.bonded)
     }
     :blunder(pick) => {
       informant = informants[Int(pick) % informants.size]
-      challenges(informant, informant.on_paper)
+      challenging_each_clue(informant, informant.on_paper)
     }
     :stamp(pick) => [:stamp(pairs[Int(pick) % pairs.size])]
     :strike(pick) => [:strike(pairs[Int(pick) % pairs.size])]
@@ -40,7 +31,7 @@ fn moves_for(day: Day, step: Step) -> List<Move> {
 }
 
 // The clerk closes the office after each round of steps, and turns back the year between them.
-fn open_after(number: DayNumber, rounds: [List<Step>]) -> BrowserTab {
+fn open_after_rounds(number: DayNumber, rounds: [List<Step>]) -> BrowserTab {
   day = deal.deal(number)
   var moves = List<Move>()
   for round in rounds {
@@ -49,7 +40,7 @@ fn open_after(number: DayNumber, rounds: [List<Step>]) -> BrowserTab {
     moves.push(:close)
   }
 
-  open_saved(json.encode(office.Saved { number, moves }))
+  open_after(number, moves)
 }
 
 fn seals(tab: BrowserTab) -> List<Text> { tab.texts(css(".seals li")) }
@@ -69,18 +60,18 @@ test "the seals are the first closing's, and the rest of the post follows the da
   set_time_limit(120s)
   rounds: List<List<Step>> = [first, second] + [third].filter_map(it => it)
 
-  early = open_after(number, rounds[..1])
+  early = open_after_rounds(number, rounds[..1])
   settled = seals(early)
   expect settled.size == 3
   early.close()
 
   // This clerk made the same moves, but closed only at the end.
-  patient = open_after(number, [rounds.flat_map(round => round)])
+  patient = open_after_rounds(number, [rounds.flat_map(round => round)])
   (present_news, present_hearts) = (news(patient), patient.texts(css(".seals p"))[2])
   expect patient.count(css(".revised")) == 0
   patient.close()
 
-  tab = open_after(number, rounds)
+  tab = open_after_rounds(number, rounds)
   expect seals(tab) == settled and news(tab) == present_news
   expect tab.texts(css(".revised"))
     == ["These seals are from the first closing. The register now brings {present_hearts}"]

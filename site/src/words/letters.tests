@@ -1,11 +1,8 @@
 import ../rules/cast { Pair }
-import ../rules/samples { sample_day }
-import ../rules/sitting { Challenge, Move, replay }
+import ../rules/samples { challenging, sample_day }
+import ../rules/sitting { Move, replay }
 
-const caught: List<Move> = [
-  :ask(:agatha, :habit(:fear)),
-  :challenge(Challenge { who: :agatha, topic: :fear, suspect: :cat }),
-]
+const caught = challenging(:agatha, :fear, :cat)
 
 fn letter(writer: Character, partner: Character?, moves: [Move]) -> Letter {
   letter_from(Household { writer, partner }, replay(sample_day(), moves))
