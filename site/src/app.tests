@@ -1,9 +1,8 @@
-import json
 import test_tabs { BrowserTab, css, open_tab, wait }
 import ./rules/deal
 import ./rules/sitting { Move }
 import ./rules/traits { Topic }
-import ./screens/clerk { call, open_office, open_saved }
+import ./screens/clerk { call, close_leaving_some_alone, open_after, open_office, open_saved }
 
 with test_tabs
 
@@ -147,7 +146,7 @@ test "nothing is too wide for its place, on any screen at any common width" {
   questions = deal.deal(number).applicants
     .keys()
     .flat_map(who => Topic.all.map(topic => Move.ask(who, :habit(topic))) + [:ask(who, :home)])
-  tab = open_saved(json.encode(office.Saved { number, moves: questions }))
+  tab = open_after(number, questions)
   tab.resize(width, 700)
 
   for pair in tab.texts(css(".ticket-names")) {
@@ -161,8 +160,7 @@ test "nothing is too wide for its place, on any screen at any common width" {
     tab.press("escape")
   }
 
-  tab.click("Close the office")
-  tab.click("Leave them alone")
+  close_leaving_some_alone(tab)
   tab.click("What did I miss?")
   tab.click("What would have been kindest?")
   expect not is_too_wide(tab)

@@ -1,7 +1,9 @@
 import test_tabs { BrowserTab, css, open_blank_tab, open_tab }
 import ./rules/cast { Pair }
+import ./rules/samples { stamping }
 import ./screens/clerk {
-  challenge_craving, choose_day, is_warned, open_office, open_saved, tallies, uncover,
+  challenge, choose_day, close_leaving_some_alone, is_warned, lines, miss_a_save, open_after,
+  open_office, open_saved, saved_game, tallies, uncover,
 }
 
 with test_tabs
@@ -12,7 +14,7 @@ test "notes, confessions and the register outlast a reload" {
   tab.click("Register Bryony & Winifred")
   tab.reload()
   expect tab.texts(css(".asked .note")) == ["craves pickles"]
-  expect tallies(tab) == ["1 of 4", "0"] and tab.texts(css(".entry")) == ["Bryony & Winifred (new)"]
+  expect tallies(tab) == ["1 of 4", "0"] and lines(tab) == ["Bryony & Winifred (new)"]
 }
 
 test "a day can be chosen, and starts clean" {
@@ -73,7 +75,7 @@ test "whatever was going on, a day that's started looks as it does in a new tab"
     :listening => tab.click("Hester: Watch closely")
     :calling => clerk.call(tab, "Isolde & Mudge")
     :challenging => tab.click("Challenge Winifred’s appetite")
-    :hearing_a_confession => challenge_craving(tab, "Winifred", "Bryony")
+    :hearing_a_confession => challenge(tab, "Winifred", :appetite, "Bryony")
     :weighing => tab.click("Scales")
     :closing => tab.click("Close the office")
   }
@@ -86,9 +88,7 @@ test "whatever was going on, a day that's started looks as it does in a new tab"
 }
 
 test "after the last day comes the first" {
-  tab = open_blank_tab()
-  tab.store(:local, "registry", `{"number":365,"moves":["close"]}`)
-  tab.visit("/")
+  tab = open_saved(`{"number":365,"moves":["close"]}`)
   tab.click("On to day 1")
   expect tab.is_visible("Day 1") and tab.is_visible("Hester Quill, bookseller")
 }
@@ -105,9 +105,7 @@ test "a challenge that's open goes away when another tab changes the day" {
   (first, second) = (open_office(), open_office())
   first.click("Winifred: Any cravings?")
   first.click("Challenge Winifred’s appetite")
-  second.click("Day 1")
-  second.type(css("dialog input"), "2")
-  second.click("Start that day")
+  choose_day(second, 2)
   expect first.count(css("dialog")) == 0 and first.is_visible("Day 2")
 }
 
@@ -117,10 +115,8 @@ test "a save that was tampered with can't register anyone twice, or with a stran
     Pair { witch: :dorcas, animal: :fox }, Pair { witch: :agatha, animal: :cat },
   ]
 
-  tab = open_blank_tab()
-  tab.store(:local, "registry", json.encode(Saved { moves: pairs.map(pair => Move.stamp(pair)) }))
-  tab.visit("/")
-  expect tab.texts(css(".entry")) == ["Hester & Winifred"]
+  tab = open_after(1, stamping(pairs))
+  expect lines(tab) == ["Hester & Winifred"]
 }
 
 test "a challenge that another tab has overtaken gets no answer" {
@@ -148,15 +144,13 @@ test "a published save still opens on the same queue, notes and register" {
     `{"stamp":{"witch":"keziah","animal":"fox"}}`,
   ]
 
-  tab = open_blank_tab()
-  tab.store(:local, "registry", `{"number":4,"moves":[` + moves.join(",") + "]\}")
-  tab.visit("/")
+  tab = open_saved(`{"number":4,"moves":[` + moves.join(",") + "]\}")
   expect tab.texts(css(".ticket-names")) == [
     "Keziah & Winifred", "Hester & Umbrella", "Cordelia & Tansy", "Lavinia & Zebedee",
     "Dorcas & Mudge", "Isolde & Parson", "Griselda & Russet",
   ]
   expect tab.texts(css(".asked .note")) == ["craves raw eggs", "fiery, and needs a messenger"]
-  expect tallies(tab) == ["1 of 5", "1"] and tab.texts(css(".entry")) == ["Keziah & Russet (new)"]
+  expect tallies(tab) == ["1 of 5", "1"] and lines(tab) == ["Keziah & Russet (new)"]
 }
 
 // The release that saved this text answered all three challenges with a complaint.
@@ -178,13 +172,10 @@ test "a question about closing the office goes away when another tab changes the
   (first, second) = (open_office(), open_office())
   first.click("Close the office")
   expect first.is_visible("Leave them alone")
-  second.click("Day 1")
-  second.type(css("dialog input"), "2")
-  second.click("Start that day")
+  choose_day(second, 2)
   expect not first.is_visible("Leave them alone") and first.count(css(".letter")) == 0
 
-  first.click("Close the office")
-  first.click("Leave them alone")
+  close_leaving_some_alone(first)
   expect first.count(css(".letter")) == 12 and first.is_visible("Day 2")
 }
 
@@ -201,14 +192,10 @@ test "nobody is left alone without a warning, though another tab strikes them ou
   expect first.count(css(".letter")) == 12
 }
 
-// A tab that's frozen in the background doesn't hear what the others save.
 test "a tab that missed a change of day makes no move on the new day" {
-  tab = open_blank_tab()
-  tab.store(:local, "registry", `{"number":4,"moves":[]}`)
-  tab.visit("/")
+  tab = open_saved(`{"number":4,"moves":[]}`)
 
-  elsewhere = json.encode(Saved { number: each(3, 5) })
-  tab.store(:local, "registry", elsewhere, is_heard: false)
+  elsewhere = miss_a_save(tab, Saved { number: each(3, 5) })
   tab.click("Register Keziah & Winifred")
   expect tab.stored(:local, "registry") == elsewhere
 }
@@ -216,18 +203,17 @@ test "a tab that missed a change of day makes no move on the new day" {
 test "a tab that missed a stamp keeps it, and can't enter the same animal again" {
   tab = open_office()
   uncover(tab, "Winifred", "Bryony")
-  var elsewhere = json.decode<Saved>(tab.stored(:local, "registry") else panic("nothing was saved"))
+  var elsewhere = saved_game(tab)
   elsewhere.moves.push(:stamp(Pair { witch: :hester, animal: :goose }))
-  tab.store(:local, "registry", json.encode(elsewhere), is_heard: false)
+  miss_a_save(tab, elsewhere)
 
   tab.click("Register Bryony & Winifred")
-  expect tab.texts(css(".entry")) == ["Hester & Winifred"]
+  expect lines(tab) == ["Hester & Winifred"]
 }
 
 test "a tab that's still showing yesterday's letters doesn't wipe today's notes" {
   tab = open_saved(`{"number":3,"moves":["close"]}`)
-  elsewhere = json.encode(Saved { number: 4, moves: [:ask(:keziah, :home)] })
-  tab.store(:local, "registry", elsewhere, is_heard: false)
+  miss_a_save(tab, Saved { number: 4, moves: [:ask(:keziah, :home)] })
 
   tab.click("On to day 4")
   expect tab.texts(css(".asked .note")) == ["fiery, and needs a messenger"]
@@ -235,15 +221,14 @@ test "a tab that's still showing yesterday's letters doesn't wipe today's notes"
 
 test "a tab that missed a striking out doesn't leave that pair alone with no warning" {
   is_first_closing = each(true, false)
-  var moves = deal.deal(1).queue().map(pair => Move.stamp(pair))
+  var moves = stamping(deal.deal(1).queue())
   if not is_first_closing { moves.extend([:close, :reopen]) }
   tab = open_saved(json.encode(Saved { moves }))
-  elsewhere = Saved { moves: moves + [:strike(Pair { witch: :hester, animal: :goose })] }
-  tab.store(:local, "registry", json.encode(elsewhere), is_heard: false)
+  miss_a_save(tab, Saved { moves: moves + [:strike(Pair { witch: :hester, animal: :goose })] })
 
   tab.click("Close the office")
   if is_first_closing { tab.click("Close it") }
-  expect tab.count(css(".letter")) == 0 and tab.texts(css(".entry")).size == 5
+  expect tab.count(css(".letter")) == 0 and lines(tab).size == 5
   tab.click("Close the office")
   expect tab.has_text(css("dialog"), "alone: Hester, Winifred.")
 }
@@ -253,7 +238,7 @@ test "a tab that missed a fresh start shows no confession that doesn't count" {
   tab.click("Winifred: Any cravings?")
   tab.click("Challenge Winifred’s appetite")
   tab.click(css(".suspects b", text: "Bryony"))
-  tab.store(:local, "registry", json.encode(Saved {}), is_heard: false)
+  miss_a_save(tab, Saved {})
 
   tab.click("Make the challenge")
   expect tab.count(css("dialog")) == 0 and tallies(tab) == ["0 of 4", "0"]
@@ -269,7 +254,7 @@ test "the day goes on while storage is full, and is saved once there's room" {
   tab.set_storage_full(false)
   tab.click("Hester: How is home?")
   tab.reload()
-  expect tab.texts(css(".entry")) == ["Bryony & Winifred (new)"] and tab.count(css(".asked")) == 3
+  expect lines(tab) == ["Bryony & Winifred (new)"] and tab.count(css(".asked")) == 3
 }
 
 test "a save that can't be read gives a clean first day" {
@@ -280,12 +265,10 @@ test "a save that can't be read gives a clean first day" {
     `{"number":4,"moves":[{"stamp":{"witch":"goose","animal":"keziah"}}]}`,
   )
 
-  tab = open_blank_tab()
-  tab.store(:local, "registry", damaged)
-  tab.visit("/")
+  tab = open_saved(damaged)
   tab.click("Open the office")
   tab.click("Register Hester & Winifred")
-  expect tab.is_visible("Day 1") and tab.texts(css(".entry")) == ["Hester & Winifred"]
+  expect tab.is_visible("Day 1") and lines(tab) == ["Hester & Winifred"]
 }
 
 const apology = "The saved day couldn’t be read, so the office is starting afresh."
@@ -344,7 +327,7 @@ fn open_with_an_unsaved_line() -> BrowserTab {
   tab.set_storage_full(true)
   tab.click("Register Hester & Winifred")
   tab.set_storage_full(false)
-  expect is_warned(tab) and tab.texts(css(".entry")) == ["Hester & Winifred"]
+  expect is_warned(tab) and lines(tab) == ["Hester & Winifred"]
   tab
 }
 
@@ -361,8 +344,7 @@ test "another tab's save wins over moves that weren't saved, and saving goes on"
 
   tab.click("Register Hester & Winifred")
   tab.reload()
-  expect tab.texts(css(".entry")) == ["Hester & Winifred"]
-    and tab.texts(css(".asked .note")) == notes
+  expect lines(tab) == ["Hester & Winifred"] and tab.texts(css(".asked .note")) == notes
 }
 
 test "a tab with moves that weren't saved follows another to a new day" {
@@ -372,9 +354,9 @@ test "a tab with moves that weren't saved follows another to a new day" {
 
   tab.click("Register Keziah & Winifred")
   for it in [tab, other] {
-    expect it.texts(css(".entry")) == ["Keziah & Winifred"]
+    expect lines(it) == ["Keziah & Winifred"]
     it.reload()
-    expect it.texts(css(".entry")) == ["Keziah & Winifred"]
+    expect lines(it) == ["Keziah & Winifred"]
   }
 }
 
@@ -386,14 +368,14 @@ test "if no other tab has saved, the next move saves those that weren't, and the
   tab.click("Winifred: Any fears?")
   expect not is_warned(tab)
   tab.reload()
-  expect tab.texts(css(".entry")) == ["Hester & Winifred"]
+  expect lines(tab) == ["Hester & Winifred"]
   expect tab.texts(css(".asked .note")) == ["aloof, and needs company", "nothing borrowed"]
 }
 
 test "a confession that wasn't saved leaves the screen when another tab's save wins" {
   (tab, other) = (open_office(), open_office())
   tab.set_storage_full(true)
-  challenge_craving(tab, "Winifred", "Bryony")
+  challenge(tab, "Winifred", :appetite, "Bryony")
   if each(true, false) {
     tab.click("Back to the desk")
     tab.click("Winifred: Why swap?")

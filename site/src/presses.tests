@@ -7,7 +7,7 @@ import ./rules/cast { Pair }
 import ./rules/deal
 import ./rules/samples
 import ./rules/sitting { Move }
-import ./screens/clerk { open_saved }
+import ./screens/clerk { miss_a_save, open_saved, saved_game }
 
 with test_tabs
 
@@ -62,14 +62,13 @@ test "no press in a tab that has missed a save changes the game that it hasn't s
   set_time_limit(120s)
   scene = each(Scene.all)
   shown = game_for(scene)
-  unseen = json.encode(
+  unseen =
     each(Saved { ..shown, moves: shown.moves + [:reopen, :ask(:rat, :home)] }, Saved { number: 2 })
-  )
 
   at_each_control(scene, tab => {
-    tab.store(:local, "registry", unseen, is_heard: false)
+    text = miss_a_save(tab, unseen)
     tab.press("enter")
-    expect tab.stored(:local, "registry") == unseen
+    expect tab.stored(:local, "registry") == text
   })
 }
 
@@ -84,7 +83,7 @@ test "two presses of Enter, on any control, lose nothing of a day that's under w
       wait(1s)
     }
 
-    saved = json.decode<Saved>(tab.stored(:local, "registry") else panic("the save has gone"))
+    saved = saved_game(tab)
     expect saved.number == 1 and saved.moves.starts_with(morning)
   })
 }

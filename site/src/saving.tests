@@ -1,10 +1,8 @@
 // Random play in two tabs while the storage fills and empties, against a model of what's saved and
 // what's shown.
-import json
 import random
 import test_tabs { BrowserTab, css, open_tab }
-import ./office { Saved }
-import ./screens/clerk { choose_day, is_warned, open_after }
+import ./screens/clerk { choose_day, is_warned, miss_a_save, open_after, saved_game }
 
 with test_tabs
 
@@ -51,9 +49,9 @@ fn make_a_move(tab: BrowserTab, take game: Game, edit rng: random.Rng) -> Game {
 // A third tab asks a question, and `tab` alone doesn't hear of it. The idle `reopen` keeps this
 // save apart from any that `tab` could have made.
 fn save_unheard(tab: BrowserTab, edit game: Game) {
-  var elsewhere = json.decode<Saved>(tab.stored(:local, "registry") else panic("nothing was saved"))
+  var elsewhere = saved_game(tab)
   elsewhere.moves.extend([:reopen, :ask(:goose, :home)])
-  tab.store(:local, "registry", json.encode(elsewhere), is_heard: false)
+  miss_a_save(tab, elsewhere)
   game.asked.add("Winifred: How is home?")
 }
 

@@ -1,6 +1,6 @@
 import test_tabs { css }
 import ../rules/deal
-import ../screens/clerk { open_saved }
+import ../screens/clerk { open_after }
 import ../words/names { name }
 
 const manners_css: Str = embed "../../styles/manners.css"
@@ -31,7 +31,7 @@ test "each manner has the movement that its note describes" {
 test "everyone is drawn as themselves, with every part that a manner moves" with test_tabs {
   var seen = Set<Character>()
   for number in 1..=12 {
-    tab = open_saved("\{\"number\":{number},\"moves\":[\"close\"]\}")
+    tab = open_after(number, [:close])
     for who in deal.deal(number).applicants.keys().filter(it => not seen.has(it)) {
       head = "[aria-label='Letter from {name(who)}'] .figure .head"
       expect tab.attribute(css(head), "data-drawing") == who.name

@@ -2,11 +2,9 @@ import test_tabs { BrowserTab, css, open_tab }
 import ../rules/cast { Pair }
 import ../rules/deal
 import ../rules/samples { asking_about_home, stamping, uncovering }
-import ./clerk { choose_day, open_after, open_office, uncover }
+import ./clerk { choose_day, forecast_at_desk, open_after, open_as_on_paper, open_office, uncover }
 
 with test_tabs
-
-fn forecast_at_desk(tab: BrowserTab) -> Text { tab.texts(css(".book .forecast b")).join("") }
 
 test "the register gives the day's forecast" {
   tab = open_office()
@@ -19,17 +17,16 @@ test "the register gives the day's forecast" {
   expect forecast_at_desk(tab) == "2 to 32 hearts"
 }
 
-fn question(tab: BrowserTab) -> Text { tab.texts(css("dialog p")).join("") }
+fn closing_question(tab: BrowserTab) -> Text { tab.texts(css("dialog p")).join("") }
 
 const finality = "The seals will be final, even if you turn back the year."
 
-fn open_with_all_on_paper() -> BrowserTab { open_after(1, stamping(deal.deal(1).queue())) }
-
 test "the first closing asks even with a full register, and declining changes nothing" {
-  tab = open_with_all_on_paper()
+  tab = open_as_on_paper(1)
   (saved, screen) = (tab.stored(:local, "registry"), tab.screen())
   tab.click("Close the office")
-  expect question(tab) == "{finality} The forecast is 0 to 48 hearts, and 4 bonds are still hidden."
+  expect closing_question(tab)
+    == "{finality} The forecast is 0 to 48 hearts, and 4 bonds are still hidden."
   tab.click("Not yet")
   expect tab.stored(:local, "registry") == saved and tab.screen() == screen
 
@@ -44,7 +41,7 @@ test "the first closing counts the hidden bonds, and names anyone who'll be alon
   research = asking_about_home(day.applicants.keys()) + uncovering(day, day.secrets()[..found])
   tab = open_after(1, research + stamping(day.queue()[1..]))
   tab.click("Close the office")
-  expect question(tab)
+  expect closing_question(tab)
     == "{finality} The forecast is 26 hearts, and {hidden} still hidden. These aren’t in the register, and will each spend the year alone: Hester, Winifred."
 }
 
@@ -58,7 +55,7 @@ test "those who'll be alone are named in ticket order, with a witch before an an
 
   tab = open_after(1, uncovering(day, day.secrets()) + stamping(lines))
   tab.click("Close the office")
-  expect question(tab)
+  expect closing_question(tab)
     == "{finality} The forecast is 0 to 42 hearts, and no bonds are still hidden. These aren’t in the register, and will each spend the year alone: Hester, Winifred, Bryony, Tansy, Juniper, Zebedee."
 }
 
@@ -67,11 +64,11 @@ test "an animal who'll be alone is named before a witch with a later ticket" {
   lines = [Pair { witch: :griselda, animal: :toad }] + day.queue()[..1] + day.queue()[2..4]
   tab = open_after(1, uncovering(day, day.secrets()) + stamping(lines))
   tab.click("Close the office")
-  expect question(tab).ends_with("alone: Russet, Isolde, Juniper, Zebedee.")
+  expect closing_question(tab).ends_with("alone: Russet, Isolde, Juniper, Zebedee.")
 }
 
 test "a later closing asks only about leaving someone alone, until the day is started over" {
-  tab = open_with_all_on_paper()
+  tab = open_as_on_paper(1)
   tab.click("Close the office")
   tab.click("Close it")
   tab.click("Turn back the year")
@@ -82,17 +79,17 @@ test "a later closing asks only about leaving someone alone, until the day is st
   tab.click("Turn back the year")
   tab.click("Strike out Hester & Winifred")
   tab.click("Close the office")
-  expect question(tab)
+  expect closing_question(tab)
     == "These aren’t in the register, and will each spend the year alone: Hester, Winifred."
 
   tab.click("Not yet")
   choose_day(tab, 1)
   tab.click("Close the office")
-  expect question(tab).starts_with(finality)
+  expect closing_question(tab).starts_with(finality)
 }
 
 test "the seals aren't made final on figures that another tab has changed" {
-  (first, second) = (open_with_all_on_paper(), open_tab("/"))
+  (first, second) = (open_as_on_paper(1), open_tab("/"))
   first.click("Close the office")
   (is_asking, figures) = each((true, "0 to 46 hearts, and 4"), (false, "0 to 48 hearts, and 3"))
   if is_asking {
@@ -102,7 +99,7 @@ test "the seals aren't made final on figures that another tab has changed" {
   }
 
   first.click("Close it")
-  expect question(first) == "{finality} The forecast is {figures} bonds are still hidden."
+  expect closing_question(first) == "{finality} The forecast is {figures} bonds are still hidden."
   first.click("Close it")
   expect first.count(css(".letter")) == 6
 }

@@ -1,8 +1,7 @@
-import json
 import test_tabs { BrowserTab, css, wait }
 import ../rules/deal
 import ../rules/sitting { Move }
-import ./clerk { call, open_office, open_saved, uncover }
+import ./clerk { call, open_after, open_office, uncover }
 
 with test_tabs
 
@@ -77,7 +76,7 @@ test "each row has just the notes and the earlier bond that the desk shows, and 
     }
   }
 
-  tab = open_saved(json.encode(office.Saved { number, moves }))
+  tab = open_after(number, moves)
   var halves = List<Read>()
   for pair in tab.texts(css(".ticket-names")) {
     call(tab, pair)
@@ -111,7 +110,7 @@ test "each row has just the notes and the earlier bond that the desk shows, and 
 test "a full Casebook needs no sideways scrolling, on a phone or a tablet" {
   set_time_limit(120s)
   moves = deal.deal(365).applicants.keys().flat_map(who => questions.map(it => Move.ask(who, it.0)))
-  tab = open_saved(json.encode(office.Saved { number: 365, moves }))
+  tab = open_after(365, moves)
   tab.click("Casebook")
   for width in [320, 360, 768, 780, 1024] {
     tab.resize(width, 700)

@@ -1,11 +1,11 @@
 import test_tabs { css }
-import ./clerk { accuse, call, challenge_craving, open_office, open_saved, tallies }
+import ./clerk { accuse, call, challenge, open_after, open_office, tallies }
 
 with test_tabs
 
 test "naming the owner of a clue brings a confession, and each half gives a reason" {
   tab = open_office()
-  challenge_craving(tab, "Winifred", "Bryony")
+  challenge(tab, "Winifred", :appetite, "Bryony")
   expect tab.texts(css("dialog h2")) == ["A secret bond: Bryony & Winifred"]
   expect tab.has_text(css("dialog .bubble"), "Yes. It’s Bryony")
 
@@ -33,7 +33,7 @@ test "naming the owner of a clue brings a confession, and each half gives a reas
 
 test "a fading habit from an earlier bond brings a complaint" {
   tab = open_office()
-  challenge_craving(tab, "Hester", "Russet")
+  challenge(tab, "Hester", :appetite, "Russet")
   expect tab.has_text(css("dialog .bubble"), "I had that from Omen, years ago")
   expect tallies(tab) == ["0 of 4", "1"]
 }
@@ -46,7 +46,7 @@ test "a fading habit of the partner on paper brings a complaint, even from someo
 }
 
 test "the right name for a habit that isn't fading brings a confession, whoever else has it" {
-  tab = open_saved(`{"number":4,"moves":[]}`)
+  tab = open_after(4, [])
 
   // Fenella and Vinegar, who are earlier bonds, have the first two, and Keziah has the third.
   expect accuse(tab, "Parson", :fear, "Lavinia")[0] == "A secret bond: Lavinia & Parson"
@@ -56,7 +56,7 @@ test "the right name for a habit that isn't fading brings a confession, whoever 
 }
 
 test "a complaint cites the partner on paper, or else the earlier bond if the habit is fading" {
-  tab = open_saved(`{"number":4,"moves":[]}`)
+  tab = open_after(4, [])
   expect accuse(tab, "Parson", :fear, "Hester") == [
     "Parson lodges a complaint",
     "Parson: Hester? We’ve never met. And where does it say that Hester dreads thunder?",
@@ -70,16 +70,16 @@ test "a complaint cites the partner on paper, or else the earlier bond if the ha
 
 test "the wrong suspect brings a complaint, and the clerk can try again" {
   tab = open_office()
-  challenge_craving(tab, "Winifred", "Dorcas")
+  challenge(tab, "Winifred", :appetite, "Dorcas")
   expect tab.has_text(css("dialog .bubble"), "where does it say that Dorcas craves pickles?")
   tab.click("Back to the desk")
 
-  challenge_craving(tab, "Winifred", "Bryony")
+  challenge(tab, "Winifred", :appetite, "Bryony")
   expect tallies(tab) == ["1 of 4", "1"]
 }
 
 test "the dialog warns the clerk off a habit only if it's fading" {
-  tab = open_saved(`{"number":4,"moves":[]}`)
+  tab = open_after(4, [])
   call(tab, "Isolde & Parson")
   tab.click("Parson: Any fears?")
   tab.click("Challenge Parson’s fear")

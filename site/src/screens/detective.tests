@@ -1,24 +1,20 @@
 // Plays whole days through the page, as a clerk who knows only the Handbook and what's on the
 // screen.
-import test_tabs { BrowserTab, css, open_blank_tab }
-import ./clerk { call, tallies }
+import test_tabs { BrowserTab, css }
+import ../rules/traits { Topic }
+import ./clerk { call, open_after, question_about, tallies }
 
 with test_tabs
 
-// Each topic's question, and its name on the button that challenges it.
-const topics: List<(Text, Text)> = [
-  ("Watch closely", "manner"), ("Any fears?", "fear"), ("Any cravings?", "appetite"),
-]
-
-data Clue { topic: Text, habit: Text }
+data Clue { topic: Topic, habit: Text }
 data Dossier { name: Text, ticket: Text, own_habits: List<Text>, clues: List<Clue> }
 
 // `side` and `other_side` are the selectors of this half of the desk, and of the other.
-fn question(tab: BrowserTab, ticket: Str, name: Str, side: Str, other_side: Str) -> Dossier {
+fn interview(tab: BrowserTab, ticket: Str, name: Str, side: Str, other_side: Str) -> Dossier {
   declared = tab.texts(css("{other_side} .own .habit, {side} .earlier .habit"))
   var clues = List<Clue>()
-  for place, (wording, topic) in topics {
-    tab.click("{name}: {wording}")
+  for place, topic in Topic.all {
+    tab.click("{name}: {question_about(topic)}")
     note = tab.texts(css("{side} .note"))[place]
     habit = note.replace(" (fading)", "")
     is_fading = habit != note
@@ -32,13 +28,13 @@ fn question(tab: BrowserTab, ticket: Str, name: Str, side: Str, other_side: Str)
   Dossier { name, ticket, own_habits: tab.texts(css("{side} .own .habit")), clues }
 }
 
-fn question_everyone(tab: BrowserTab) -> List<Dossier> {
+fn interview_everyone(tab: BrowserTab) -> List<Dossier> {
   var dossiers = List<Dossier>()
   for ticket in tab.texts(css(".ticket-names")) {
     call(tab, ticket)
     names = ticket.split_text(" & ").list()
-    dossiers.push(question(tab, ticket, names[0], ".half-witch", ".half-animal"))
-    dossiers.push(question(tab, ticket, names[1], ".half-animal", ".half-witch"))
+    dossiers.push(interview(tab, ticket, names[0], ".half-witch", ".half-animal"))
+    dossiers.push(interview(tab, ticket, names[1], ".half-animal", ".half-witch"))
   }
 
   dossiers
@@ -48,11 +44,9 @@ fn question_everyone(tab: BrowserTab) -> List<Dossier> {
 test "the screen alone is enough to uncover every swap, without a complaint" {
   set_time_limit(120s)
   (number, swaps) = each((360, 6), (361, 4), (362, 5), (363, 4), (364, 5), (365, 6))
-  tab = open_blank_tab()
-  tab.store(:local, "registry", "\{\"number\":{number},\"moves\":[]\}")
-  tab.visit("/")
+  tab = open_after(number, [])
 
-  dossiers = question_everyone(tab)
+  dossiers = interview_everyone(tab)
   var confessed = List<Text>()
   for dossier in dossiers.filter(it => not it.clues.is_empty()) {
     suspects = dossiers.filter(it => dossier.clues.all(clue => it.own_habits.has(clue.habit)))
@@ -60,7 +54,7 @@ test "the screen alone is enough to uncover every swap, without a complaint" {
     if suspects.size > 1 or confessed.has(dossier.name) { continue }
 
     call(tab, dossier.ticket)
-    tab.click("Challenge {dossier.name}’s {dossier.clues[0].topic}")
+    tab.click("Challenge {dossier.name}’s {dossier.clues[0].topic.name}")
     tab.click(css(".suspects b", text: suspects[0].name))
     tab.click("Make the challenge")
     tab.click("Back to the desk")

@@ -1,15 +1,14 @@
 // "What would have been kindest?", as the report shows it.
 import test_tabs { BrowserTab, css }
 import ../rules/deal
-import ../rules/samples { stamping }
-import ./clerk { accuse, choose_day, open_after }
+import ./clerk { accuse, choose_day, close_leaving_some_alone, open_as_on_paper }
 
 with test_tabs
 
 const offer = "What would have been kindest?"
 
 fn close_as_on_paper(number: deal.DayNumber) -> BrowserTab {
-  tab = open_after(number, stamping(deal.deal(number).queue()))
+  tab = open_as_on_paper(number)
   tab.click("Close the office")
   tab.click("Close it")
   tab
@@ -65,8 +64,7 @@ test "of two best registers, the advice takes the nearer" {
   ]
 
   choose_day(tab, 4)
-  tab.click("Close the office")
-  tab.click("Leave them alone")
+  close_leaving_some_alone(tab)
   expect tab.texts(css(".seals p"))[2] == "22 hearts, of a possible 39."
   expect changes(tab) == [
     "Add Hester & Umbrella", "Add Cordelia & Tansy", "Add Dorcas & Mudge",

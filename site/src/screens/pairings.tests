@@ -1,5 +1,5 @@
 import test_tabs { css }
-import ./clerk { call, open_office, uncover }
+import ./clerk { call, lines, open_office, uncover }
 
 with test_tabs
 
@@ -47,7 +47,7 @@ test "an animal can't be registered again until its line is struck out" {
   tab.click("Strike out Hester & Winifred")
   expect tab.is_visible("Nobody has been registered yet.")
   tab.click("Register Bryony & Winifred")
-  expect tab.texts(css(".entry")) == ["Bryony & Winifred (new)"]
+  expect lines(tab) == ["Bryony & Winifred (new)"]
   expect tab.texts(css(".book h3")) == ["The register · 1 of 6"]
 
   // Hester is on her own now, so her ticket isn't finished with.

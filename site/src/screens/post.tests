@@ -1,14 +1,9 @@
 import test_tabs { BrowserTab, css }
-import ./clerk { accuse, call, challenge_craving, choose_day, open_office, tallies, uncover }
+import ./clerk {
+  accuse, choose_day, close_leaving_some_alone, lines, open_office, register, tallies, uncover,
+}
 
 with test_tabs
-
-fn register_as_on_paper(tab: BrowserTab, pairs: [Str]) {
-  for pair in pairs {
-    call(tab, pair)
-    tab.click("Register {pair}")
-  }
-}
 
 fn letter_from(tab: BrowserTab, writer: Str) -> Text {
   tab.texts(css("[aria-label='Letter from {writer}']")).join("")
@@ -18,25 +13,20 @@ fn hearts(tab: BrowserTab) -> List<Text> {
   tab.texts(css("figcaption")).map(caption => caption.replace(" of 4 hearts", ""))
 }
 
-fn close_leaving_some_alone(tab: BrowserTab) {
-  tab.click("Close the office")
-  tab.click("Leave them alone")
-}
-
 // The best register of the first day needs only these two of its four secrets.
 fn enter_the_best_register(tab: BrowserTab) {
   accuse(tab, "Mudge", :appetite, "Griselda")
   accuse(tab, "Isolde", :fear, "Russet")
   tab.click("Register Isolde & Russet")
   tab.click("Register Griselda & Mudge")
-  register_as_on_paper(tab, ["Bryony & Tansy", "Dorcas & Quibble", "Juniper & Zebedee"])
+  register(tab, ["Bryony & Tansy", "Dorcas & Quibble", "Juniper & Zebedee"])
 }
 
+// This stops short of closing the office.
 fn play_a_perfect_day(tab: BrowserTab) {
   accuse(tab, "Winifred", :appetite, "Bryony")
   accuse(tab, "Tansy", :manner, "Hester")
   enter_the_best_register(tab)
-  close_leaving_some_alone(tab)
 }
 
 const perfect_citations: List<Text> = [
@@ -47,25 +37,7 @@ const perfect_citations: List<Text> = [
 
 test "a perfect day earns all three seals" {
   tab = open_office()
-  uncover(tab, "Winifred", "Bryony")
-  call(tab, "Bryony & Tansy")
-  tab.click("Tansy: Watch closely")
-  tab.click("Challenge Tansy’s manner")
-  tab.click(css(".suspects b", text: "Hester"))
-  tab.click("Make the challenge")
-  tab.click("Back to the desk")
-  tab.click("Register Bryony & Tansy")
-
-  call(tab, "Isolde & Mudge")
-  uncover(tab, "Mudge", "Griselda")
-  tab.click("Isolde: Any fears?")
-  tab.click("Challenge Isolde’s fear")
-  tab.click(css(".suspects b", text: "Russet"))
-  tab.click("Make the challenge")
-  tab.click("Back to the desk")
-  tab.click("Register Isolde & Russet")
-  tab.click("Register Griselda & Mudge")
-  register_as_on_paper(tab, ["Dorcas & Quibble", "Juniper & Zebedee"])
+  play_a_perfect_day(tab)
 
   // Hester and Winifred have a heart each together, and two each apart.
   tab.click("Close the office")
@@ -77,11 +49,7 @@ test "a perfect day earns all three seals" {
     "Quibble: 3", "Isolde: 4", "Russet: 2", "Juniper: 3", "Zebedee: 1",
   ]
   expect tab.count(css(".heart.full")) == 32
-  expect tab.texts(css(".seals p")) == [
-    "You found 4 of 4 secret bonds.",
-    "Nobody complained about you.",
-    "32 hearts, of a possible 32.",
-  ]
+  expect tab.texts(css(".seals p")) == perfect_citations
   expect tab.count(css(".earned")) == 3 and tab.count(css(".missed")) == 0
   expect letter_from(tab, "Griselda").contains("Mudge brings mushrooms")
   expect letter_from(tab, "Griselda").contains("P.S. from Mudge: There is mud here")
@@ -91,9 +59,8 @@ test "a perfect day earns all three seals" {
 
 test "a clerk who stamps whatever the papers say learns of the swaps by post" {
   tab = open_office()
-  challenge_craving(tab, "Hester", "Russet")
-  tab.click("Back to the desk")
-  register_as_on_paper(tab, tab.texts(css(".ticket-names")).map(pair => pair[..]))
+  accuse(tab, "Hester", :appetite, "Russet")
+  register(tab, tab.texts(css(".ticket-names")).map(pair => pair[..]))
   tab.click("Close the office")
   tab.click("Close it")
 
@@ -120,21 +87,18 @@ test "closing early can be called off, or taken back" {
   tab.click("Not yet")
   expect tab.count(css(".letter")) == 0
 
-  tab.click("Close the office")
-  tab.click("Leave them alone")
+  close_leaving_some_alone(tab)
   expect tab.count(css(".letter")) == 11
 
   tab.click("Turn back the year")
-  expect tab.texts(css(".entry")) == ["Hester & Winifred"]
+  expect lines(tab) == ["Hester & Winifred"]
 }
 
 test "turning back the year keeps the notes, the confessions and the complaints" {
   tab = open_office()
-  challenge_craving(tab, "Hester", "Russet")
-  tab.click("Back to the desk")
+  accuse(tab, "Hester", :appetite, "Russet")
   uncover(tab, "Winifred", "Bryony")
-  tab.click("Close the office")
-  tab.click("Leave them alone")
+  close_leaving_some_alone(tab)
 
   tab.click("Turn back the year")
   expect tallies(tab) == ["1 of 4", "1"]
@@ -143,9 +107,8 @@ test "turning back the year keeps the notes, the confessions and the complaints"
 
 test "a letter is shown whole, from a pair or from someone alone" {
   tab = open_office()
-  register_as_on_paper(tab, ["Isolde & Mudge"])
-  tab.click("Close the office")
-  tab.click("Leave them alone")
+  register(tab, ["Isolde & Mudge"])
+  close_leaving_some_alone(tab)
 
   expect tab.texts(css("[aria-label='Letter from Isolde'] p")) == [
     "Dear Clerk,",
@@ -187,14 +150,12 @@ test "the letters are in ticket order, and no two say the same of living alone" 
 
 test "each seal says whether it was awarded, and why" {
   tab = open_office()
-  tab.click("Close the office")
-  tab.click("Leave them alone")
+  close_leaving_some_alone(tab)
   expect tab.texts(css(".seals p"))[1] == "Nobody complained, but you challenged nobody."
 
   choose_day(tab, 1)
   uncover(tab, "Winifred", "Bryony")
-  tab.click("Close the office")
-  tab.click("Leave them alone")
+  close_leaving_some_alone(tab)
   expect tab.texts(css(".seals h3"))
     == ["The Sharp Eye withheld", "The Light Touch awarded", "The Kind Heart withheld"]
   expect tab.texts(css(".seals p"))[..2]
@@ -221,6 +182,7 @@ test "reading the answers and turning back the year earns no seal, but starting 
   close_leaving_some_alone(tab)
   tab.click("Turn back the year")
   play_a_perfect_day(tab)
+  close_leaving_some_alone(tab)
   if each(false, true) { tab.reload() }
 
   expect tab.count(css(".earned")) == 0
@@ -236,12 +198,14 @@ test "reading the answers and turning back the year earns no seal, but starting 
 
   choose_day(tab, 1)
   play_a_perfect_day(tab)
+  close_leaving_some_alone(tab)
   expect tab.count(css(".earned")) == 3 and tab.count(css(".revised")) == 0
 }
 
 test "trying things out after turning back the year costs no seal" {
   tab = open_office()
   play_a_perfect_day(tab)
+  close_leaving_some_alone(tab)
   tab.click("Turn back the year")
   tab.click("Strike out Juniper & Zebedee")
   expect accuse(tab, "Quibble", :manner, "Hester")[0] == "Quibble lodges a complaint"

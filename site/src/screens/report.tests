@@ -4,7 +4,7 @@ import ../rules/day { Day }
 import ../rules/deal { DayNumber }
 import ../rules/samples { challenging_each_clue }
 import ../rules/sitting { Move }
-import ./clerk { open_after }
+import ./clerk { open_after, uncover }
 
 with test_tabs
 

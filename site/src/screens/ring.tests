@@ -3,7 +3,7 @@ import test_tabs { BoundingBox, BrowserTab, css, wait }
 import ../rules/deal
 import ../rules/samples { asking_about_home, stamping, uncovering }
 import ../words/names { pair_name }
-import ./clerk { open_after }
+import ./clerk { open_after, open_knowing_all }
 
 with test_tabs
 
@@ -80,9 +80,7 @@ test "each of a circle's eight pairings can be chosen by keyboard, on a phone" {
 
 test "on a phone, Take back is in view at every circle, and can be pressed by keyboard" {
   set_time_limit(120s)
-  day = deal.deal(1)
-  research = uncovering(day, day.secrets()) + asking_about_home(day.applicants.keys())
-  tab = open_after(1, research + stamping(day.queue()))
+  tab = open_knowing_all(1)
   tab.resize(320, 640)
   expect not tab.bounding_box(css(".book h3")).overlaps(tab.bounding_box("Take back"))
   tab.click("Scales")

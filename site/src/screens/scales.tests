@@ -2,18 +2,19 @@ import test_tabs { BrowserTab, css, open_tab }
 import ../rules/cast { Pair }
 import ../rules/deal
 import ../rules/samples { asking_about_home, stamping, uncovering }
-import ./clerk { accuse, choose_day, open_after, open_office }
+import ./clerk {
+  accuse, choose_day, close_leaving_some_alone, forecast_at_desk, forecast_on_scales, lines,
+  open_after, open_knowing_all, open_office,
+}
 
 with test_tabs
-
-fn days_forecast(tab: BrowserTab) -> Text { tab.texts(css(".scales .forecast b")).join("") }
 
 fn shares(tab: BrowserTab, pair: Str) -> List<Text> {
   tab.texts(css(".option[aria-label='{pair}'] .share"))
 }
 
 // Presses a button at the desk, and comes back to the Scales.
-fn at_the_desk(tab: BrowserTab, button: Str) {
+fn press_at_the_desk(tab: BrowserTab, button: Str) {
   tab.click("Put them away")
   tab.click(button)
   tab.click("Scales")
@@ -23,22 +24,22 @@ test "the forecasts narrow as each half is asked about home" {
   tab = open_office()
   tab.click("Scales")
   expect tab.texts(css(".circle h3")) == List.filled_by(6, at => "Ticket {at + 1}")
-  expect days_forecast(tab) == "0 to 36 hearts"
+  expect forecast_on_scales(tab) == "0 to 36 hearts"
 
-  at_the_desk(tab, "Register Hester & Winifred")
-  expect days_forecast(tab) == "0 to 38 hearts"
+  press_at_the_desk(tab, "Register Hester & Winifred")
+  expect forecast_on_scales(tab) == "0 to 38 hearts"
 
-  at_the_desk(tab, "Hester: How is home?")
+  press_at_the_desk(tab, "Hester: How is home?")
   expect shares(tab, "Hester & Winifred") == ["Hester 0 to 2", "Winifred 0 to 4"]
   expect tab.texts(css(".seat"))[..3]
     == ["Hester if alone: 2", "Winifred if alone: 0 to 3", "Griselda is alone: 0 to 3"]
-  expect days_forecast(tab) == "0 to 36 hearts"
+  expect forecast_on_scales(tab) == "0 to 36 hearts"
 
-  at_the_desk(tab, "Winifred: How is home?")
+  press_at_the_desk(tab, "Winifred: How is home?")
   expect shares(tab, "Hester & Winifred") == ["Hester 1", "Winifred 1"]
   expect tab.texts(css(".seat"))[..2] == ["Hester if alone: 2", "Winifred if alone: 2"]
   expect tab.texts(css(".total"))[..2] == ["2 hearts", "0 to 6 hearts"]
-  expect days_forecast(tab) == "2 to 32 hearts"
+  expect forecast_on_scales(tab) == "2 to 32 hearts"
 }
 
 const griselda_and_mudge = Pair { witch: :griselda, animal: :toad }
@@ -73,8 +74,7 @@ test "the Scales are put away when another tab closes the office, or starts a da
   (first, second) = (open_with_one_bond(), open_tab("/"))
   expect first.count(css(".scales")) == 1
   if each(true, false) {
-    second.click("Close the office")
-    second.click("Leave them alone")
+    close_leaving_some_alone(second)
     expect not first.is_visible("Scales") and first.count(css(".scales")) == 0
     second.click("Turn back the year")
   } else {
@@ -84,20 +84,16 @@ test "the Scales are put away when another tab closes the office, or starts a da
   expect first.is_visible("Scales") and first.count(css(".scales")) == 0
 }
 
-fn register(tab: BrowserTab) -> List<Text> {
-  tab.texts(css(".book .entry")).map(line => line.replace(" (new)", ""))
-}
-
 test "a circle can be set as on paper, or to just the swaps that have been uncovered" {
   tab = open_with_one_bond()
   expect tab.count(css(".presets")) == 1 and not tab.is_visible("Choose Isolde & Russet")
   tab.click("As on paper: Tickets 2 and 5")
   expect tab.texts(css(".total"))[1] == "6 hearts"
-  expect register(tab) == ["Dorcas & Quibble", "Griselda & Russet", "Isolde & Mudge"]
+  expect lines(tab) == ["Dorcas & Quibble", "Griselda & Russet", "Isolde & Mudge"]
 
   tab.click("Let the swaps stand: Tickets 2 and 5")
   expect tab.texts(css(".total"))[1] == "8 hearts"
-  expect register(tab) == ["Dorcas & Quibble", "Griselda & Mudge"]
+  expect lines(tab) == ["Dorcas & Quibble", "Griselda & Mudge (new)"]
   expect tab.texts(css("[aria-label='Tickets 2 and 5'] .alone b")) == ["Russet", "Isolde"]
 
   tab.click("Put them away")
@@ -106,47 +102,42 @@ test "a circle can be set as on paper, or to just the swaps that have been uncov
   expect tab.is_visible("Choose Isolde & Russet")
   tab.click("Let the swaps stand: Tickets 2 and 5")
   expect tab.texts(css(".total"))[1] == "12 hearts"
-  expect register(tab) == ["Dorcas & Quibble", "Griselda & Mudge", "Isolde & Russet"]
-}
-
-// Every bond is uncovered, everyone has been asked about home, and the register is as on paper.
-fn open_knowing_all(number: deal.DayNumber) -> BrowserTab {
-  day = deal.deal(number)
-  research = uncovering(day, day.secrets()) + asking_about_home(day.applicants.keys())
-  tab = open_after(number, research + stamping(day.queue()))
-  tab.click("Scales")
-  tab
+  expect lines(tab) == ["Dorcas & Quibble", "Griselda & Mudge (new)", "Isolde & Russet (new)"]
 }
 
 test "choosing a pairing strikes out the lines in its way, and the letters are as forecast" {
   tab = open_knowing_all(1)
-  expect days_forecast(tab) == "24 hearts"
+  tab.click("Scales")
+  expect forecast_on_scales(tab) == "24 hearts"
   expect tab.texts(css("[aria-label='Bryony & Winifred'].option .cost"))
     == ["Would leave Hester and Tansy alone."]
 
   tab.click("Choose Bryony & Winifred")
-  expect register(tab) == [
-    "Griselda & Russet", "Dorcas & Quibble", "Isolde & Mudge", "Juniper & Zebedee",
-    "Bryony & Winifred",
+  expect lines(tab) == [
+    "Griselda & Russet",
+    "Dorcas & Quibble",
+    "Isolde & Mudge",
+    "Juniper & Zebedee",
+    "Bryony & Winifred (new)",
   ]
-  expect days_forecast(tab) == "23 hearts"
+  expect forecast_on_scales(tab) == "23 hearts"
   tab.reload()
   tab.click("Scales")
-  expect days_forecast(tab) == "23 hearts"
+  expect forecast_on_scales(tab) == "23 hearts"
 
   forecasts = tab.texts(css(".option:has(.stamp) .share, .seat.alone"))
     .map(words => words.replace(" is alone:", "").replace(" ", ": ") + " of 4 hearts")
   tab.click("Put them away")
-  tab.click("Close the office")
-  tab.click("Leave them alone")
+  close_leaving_some_alone(tab)
   expect tab.count(css(".heart.full")) == 23
   expect tab.texts(css("figcaption")).sorted() == forecasts.sorted()
 }
 
 test "a registered pairing can be struck out on the Scales" {
   tab = open_knowing_all(1)
+  tab.click("Scales")
   tab.click(css(".scales [aria-label='Strike out Hester & Winifred']"))
-  expect register(tab).size == 5 and days_forecast(tab) == "26 hearts"
+  expect lines(tab).size == 5 and forecast_on_scales(tab) == "26 hearts"
   expect tab.texts(css("[aria-label='Tickets 1 and 3'] .cost"))
     == ["", "Would leave Bryony alone.", "Would leave Tansy alone."]
 }
@@ -155,50 +146,53 @@ fn take_back(tab: BrowserTab) { tab.click(css(".scales .take-back")) }
 
 test "a choice is taken back whole, and the Scales stay open" {
   tab = open_knowing_all(1)
+  tab.click("Scales")
   before = tab.texts(css(".scales"))
   tab.click("Choose Bryony & Winifred")
-  expect days_forecast(tab) == "23 hearts"
+  expect forecast_on_scales(tab) == "23 hearts"
 
   take_back(tab)
-  expect register(tab) == [
+  expect lines(tab) == [
     "Hester & Winifred", "Griselda & Russet", "Bryony & Tansy", "Dorcas & Quibble",
     "Isolde & Mudge", "Juniper & Zebedee",
   ]
-  expect days_forecast(tab) == "24 hearts" and tab.texts(css(".scales")) == before
+  expect forecast_on_scales(tab) == "24 hearts" and tab.texts(css(".scales")) == before
 }
 
 test "presses on the Scales are taken back at the desk after a reload, but for one that did nothing" {
   tab = open_knowing_all(1)
-  on_paper = register(tab)
+  tab.click("Scales")
+  on_paper = lines(tab)
   for (tickets, hearts) in [("2 and 5", 30), ("2 and 5", 30), ("1 and 3", 26)] {
     tab.click("Let the swaps stand: Tickets {tickets}")
-    expect days_forecast(tab) == "{hearts} hearts"
+    expect forecast_on_scales(tab) == "{hearts} hearts"
   }
 
   tab.reload()
   for hearts in [30, 24] {
     tab.click("Take back")
-    expect tab.texts(css(".book .forecast b")) == ["{hearts} hearts"]
+    expect forecast_at_desk(tab) == "{hearts} hearts"
   }
 
   tab.click("Take back")
-  expect register(tab) == on_paper[..5]
+  expect lines(tab) == on_paper[..5]
 }
 
 test "two tabs take turns on the Scales, and each sees the other's press whole" {
   (first, second) = (open_knowing_all(1), open_tab("/"))
+  first.click("Scales")
   second.click("Scales")
-  always(
-    () => register(second).size == 6,
-    () => first.click("Let the swaps stand: Tickets 2 and 5"),
-  )
+  always(() => lines(second).size == 6, () => first.click("Let the swaps stand: Tickets 2 and 5"))
   second.click("Choose Hester & Tansy")
   first.click("Choose Griselda & Russet")
 
-  lines: List<Text> = [
-    "Dorcas & Quibble", "Juniper & Zebedee", "Hester & Tansy", "Griselda & Russet",
+  wanted: List<Text> = [
+    "Dorcas & Quibble",
+    "Juniper & Zebedee",
+    "Hester & Tansy (new)",
+    "Griselda & Russet",
   ]
-  expect register(first) == lines and register(second) == lines
+  expect lines(first) == wanted and lines(second) == wanted
 }
 
 test "Scales that are out redraw their circles when another tab uncovers a bond" {
@@ -213,6 +207,7 @@ test "Scales that are out redraw their circles when another tab uncovers a bond"
 
 test "a press in a tab that has missed a save does none of its work, and the next does all" {
   (first, second) = (open_knowing_all(1), open_tab("/"))
+  first.click("Scales")
   before = first.stored(:local, "registry")
   second.click("Strike out Isolde & Mudge")
   elsewhere = second.stored(:local, "registry")
@@ -221,7 +216,7 @@ test "a press in a tab that has missed a save does none of its work, and the nex
   first.store(:local, "registry", elsewhere, is_heard: false)
 
   first.click("Let the swaps stand: Tickets 2 and 5")
-  expect first.stored(:local, "registry") == elsewhere and register(first).size == 5
+  expect first.stored(:local, "registry") == elsewhere and lines(first).size == 5
   first.click("Let the swaps stand: Tickets 2 and 5")
-  expect register(first)[4..] == ["Griselda & Mudge", "Isolde & Russet"]
+  expect lines(first)[4..] == ["Griselda & Mudge (new)", "Isolde & Russet (new)"]
 }

@@ -4,7 +4,7 @@ import ../rules/deal
 import ../rules/samples { asking_about_home, stamping, uncovering }
 import ../rules/sitting { Move }
 import ../words/names { pair_name }
-import ./clerk { call, open_after, uncover }
+import ./clerk { call, open_after, open_as_on_paper, uncover, warning }
 
 with test_tabs
 
@@ -28,7 +28,7 @@ fn press_one_spot(tab: BrowserTab, presses: Int) -> List<Int> {
 
 test "at the foot of the page, six presses on one spot take back six lines" {
   set_time_limit(120s)
-  tab = open_after(1, stamping(deal.deal(1).queue()))
+  tab = open_as_on_paper(1)
   (width, height) = each((320, 700), (390, 750), (1024, 700))
   tab.resize(width, height)
   call(tab, each("Hester & Winifred", "Juniper & Zebedee"))
@@ -38,7 +38,7 @@ test "at the foot of the page, six presses on one spot take back six lines" {
 
 test "the spot holds when the first press brings a line back" {
   set_time_limit(120s)
-  tab = open_after(1, stamping(deal.deal(1).queue()))
+  tab = open_as_on_paper(1)
   tab.resize(390, 750)
   uncover(tab, "Winifred", "Bryony")
   tab.click("Scales")
@@ -92,10 +92,10 @@ test "whatever is taken back on the Scales, their button stays put, in a window 
 
 test "Take back goes on working when its own press brings the warning over it" {
   set_time_limit(120s)
-  tab = open_after(1, stamping(deal.deal(1).queue()))
+  tab = open_as_on_paper(1)
   place = tab.bounding_box(css(at_the_desk))
   tab.resize(1280, (place.y + place.height).to_int() else panic("it isn't on the page"))
   tab.set_storage_full(true)
   expect press_one_spot(tab, 3) == [5, 4, 3]
-  expect tab.bounding_box(clerk.warning()).overlaps(tab.bounding_box(css(at_the_desk)))
+  expect tab.bounding_box(warning()).overlaps(tab.bounding_box(css(at_the_desk)))
 }

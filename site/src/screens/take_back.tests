@@ -3,7 +3,10 @@ import test_tabs { BrowserTab, css, open_tab }
 import ../rules/deal
 import ../rules/samples { stamping, uncovering }
 import ../words/names { pair_name }
-import ./clerk { call, choose_day, open_after, open_office, open_saved, tallies, uncover }
+import ./clerk {
+  choose_day, close_leaving_some_alone, forecast_at_desk, lines, open_after, open_as_on_paper,
+  open_office, open_saved, register, tallies, uncover,
+}
 
 with test_tabs
 
@@ -11,17 +14,6 @@ const on_paper: List<Text> = [
   "Hester & Winifred", "Griselda & Russet", "Bryony & Tansy", "Dorcas & Quibble",
   "Isolde & Mudge", "Juniper & Zebedee",
 ]
-
-fn lines(tab: BrowserTab) -> List<Text> { tab.texts(css(".book .entry")) }
-
-fn forecast(tab: BrowserTab) -> Text { tab.texts(css(".book .forecast b")).join("") }
-
-fn register(tab: BrowserTab, pairs: [Str]) {
-  for pair in pairs {
-    call(tab, pair)
-    tab.click("Register {pair}")
-  }
-}
 
 test "presses are taken back one by one, and a line that was struck out gets its place again" {
   tab = open_office()
@@ -31,13 +23,15 @@ test "presses are taken back one by one, and a line that was struck out gets its
 
   tab.click("Take back")
   expect lines(tab) == ["Hester & Winifred", "Dorcas & Quibble", "Juniper & Zebedee"]
-  expect forecast(tab) == "0 to 42 hearts"
+  expect forecast_at_desk(tab) == "0 to 42 hearts"
   tab.click("Take back")
   expect lines(tab) == ["Hester & Winifred", "Dorcas & Quibble"]
   tab.click("Take back")
   expect lines(tab) == ["Hester & Winifred"]
   tab.click("Take back")
-  expect lines(tab) == [] and forecast(tab) == "0 to 36 hearts" and tab.is_disabled("Take back")
+  expect lines(tab) == []
+    and forecast_at_desk(tab) == "0 to 36 hearts"
+    and tab.is_disabled("Take back")
 }
 
 test "what has been taken back never comes back" {
@@ -80,13 +74,12 @@ test "a press from before the closing can be taken back, and the seals stay as t
   tab.click("Take back")
   expect lines(tab) == on_paper[..5]
 
-  tab.click("Close the office")
-  tab.click("Leave them alone")
+  close_leaving_some_alone(tab)
   expect tab.texts(css(".seals li")) == seals and tab.count(css(".letter")) == 7
 }
 
 test "nobody is left alone without a warning, though another tab takes their line back meanwhile" {
-  (first, second) = (open_after(1, stamping(deal.deal(1).queue())), open_tab("/"))
+  (first, second) = (open_as_on_paper(1), open_tab("/"))
   first.click("Close the office")
   second.click("Take back")
   first.click("Close it")
@@ -121,12 +114,12 @@ test "in a game that was saved earlier, each line that was stamped or struck out
 
   tab = open_saved(`{"number":1,"moves":[` + (clues + homes + changes).join(",") + `],"starts":1}`)
   spared = [on_paper[1]] + on_paper[3..]
-  expect lines(tab) == spared + ["Bryony & Winifred (new)"] and forecast(tab) == "23 hearts"
+  expect lines(tab) == spared + ["Bryony & Winifred (new)"] and forecast_at_desk(tab) == "23 hearts"
   tab.click("Take back")
-  expect lines(tab) == spared and forecast(tab) == "20 hearts"
+  expect lines(tab) == spared and forecast_at_desk(tab) == "20 hearts"
   tab.click("Take back")
   tab.click("Take back")
-  expect lines(tab) == on_paper and forecast(tab) == "24 hearts"
+  expect lines(tab) == on_paper and forecast_at_desk(tab) == "24 hearts"
 }
 
 // The buttons in this part of the page that register a pair at the desk, or bear on `pair`.
@@ -158,14 +151,14 @@ test "whatever two tabs press, Take back retraces what the register showed, back
     at = rng.below(2)
     (tab, other) = (tabs[at], tabs[1 - at])
     take_back = css("{places[at]} .take-back")
-    before = (lines(tab), forecast(tab))
+    before = (lines(tab), forecast_at_desk(tab))
     expect tab.is_disabled(take_back) == remembered.is_empty()
     if step % 10 == 0 { tabs[0].reload() }
 
     if step >= 40 or rng.below(4) == 0 {
       wanted = remembered.pop() else continue
       tab.click(take_back)
-      expect (lines(tab), forecast(tab)) == wanted and lines(other) == wanted.0
+      expect (lines(tab), forecast_at_desk(tab)) == wanted and lines(other) == wanted.0
     } else {
       if at == 0 { tab.click("Next, please!") }
       buttons = buttons_in(tab, places[at], pairs[rng.below(pairs.size)])

@@ -1,6 +1,6 @@
 // The warning that moves couldn't be saved.
 import test_tabs { BrowserTab, css, wait }
-import ./clerk { call, is_warned, open_office, warning }
+import ./clerk { call, is_warned, lines, open_office, warning }
 
 with test_tabs
 
@@ -36,7 +36,7 @@ test "each move that isn't saved leaves a warning, and the Scales' buttons work 
   }
 
   expect tab.count(css("dialog")) == 0
-  expect tab.texts(css(".entry")) == ["Hester & Winifred", "Griselda & Russet"]
+  expect lines(tab) == ["Hester & Winifred", "Griselda & Russet"]
 }
 
 test "on every screen, the warning stays in view, and each control comes clear of it" {

@@ -1,4 +1,3 @@
-import ../rules/cast { Pair }
 import ../rules/samples { challenging, sample_day }
 import ../rules/sitting { Move, replay }
 
