@@ -1,12 +1,23 @@
-// Random play in two tabs while the storage fills and empties, against a model of what's saved and
-// what's shown.
+// A game outlasts a reload. Failed saves are in screens/unsaved.tests, and tabs are in tabs.tests.
 import random
 import test_tabs { BrowserTab, css, open_tab }
-import ./screens/clerk { choose_day, is_warned, miss_a_save, open_after, saved_game }
+import ./screens/clerk {
+  choose_day, is_warned, lines, miss_a_save, open_after, open_office, saved_game, tallies, uncover,
+}
 
 with test_tabs
 
-// The clerk stays with the first ticket, on one of two days.
+test "notes, confessions and the register outlast a reload" {
+  tab = open_office()
+  uncover(tab, "Winifred", "Bryony")
+  tab.click("Register Bryony & Winifred")
+  tab.reload()
+  expect tab.texts(css(".asked .note")) == ["craves pickles"]
+  expect tallies(tab) == ["1 of 4", "0"] and lines(tab) == ["Bryony & Winifred (new)"]
+}
+
+// The rest is random play in two tabs while the storage fills and empties, against a model of
+// what's saved and what's shown. The clerk stays with the first ticket, on one of two days.
 table first_pair(number: Int) -> (Str, Str) {
   1    => ("Hester", "Winifred")
   else => ("Keziah", "Winifred")

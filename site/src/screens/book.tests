@@ -1,8 +1,13 @@
+import json
 import test_tabs { BrowserTab, css, open_tab }
+import ../office { Saved }
 import ../rules/cast { Pair }
 import ../rules/deal
 import ../rules/samples { asking_about_home, stamping, uncovering }
-import ./clerk { choose_day, forecast_at_desk, open_after, open_as_on_paper, open_office, uncover }
+import ./clerk {
+  choose_day, close_leaving_some_alone, forecast_at_desk, lines, miss_a_save, open_after,
+  open_as_on_paper, open_office, open_saved, uncover,
+}
 
 with test_tabs
 
@@ -102,4 +107,51 @@ test "the seals aren't made final on figures that another tab has changed" {
   expect closing_question(first) == "{finality} The forecast is {figures} bonds are still hidden."
   first.click("Close it")
   expect first.count(css(".letter")) == 6
+}
+
+test "a question about closing the office goes away when another tab starts the day over" {
+  (first, second) = (open_office(), open_office())
+  first.click("Hester: Any fears?")
+  first.click("Close the office")
+  expect first.is_visible("Leave them alone")
+  choose_day(second, 1)
+  expect not first.is_visible("Leave them alone")
+}
+
+test "a question about closing the office goes away when another tab changes the day" {
+  (first, second) = (open_office(), open_office())
+  first.click("Close the office")
+  expect first.is_visible("Leave them alone")
+  choose_day(second, 2)
+  expect not first.is_visible("Leave them alone") and first.count(css(".letter")) == 0
+
+  close_leaving_some_alone(first)
+  expect first.count(css(".letter")) == 12 and first.is_visible("Day 2")
+}
+
+test "nobody is left alone without a warning, though another tab strikes them out meanwhile" {
+  (first, second) = (open_office(), open_office())
+  first.click("Register Hester & Winifred")
+  first.click("Close the office")
+  expect not first.has_text(css("dialog"), "Hester")
+  second.click("Strike out Hester & Winifred")
+
+  first.click("Leave them alone")
+  expect first.has_text(css("dialog"), "Hester") and first.count(css(".letter")) == 0
+  first.click("Leave them alone")
+  expect first.count(css(".letter")) == 12
+}
+
+test "a tab that missed a striking out doesn't leave that pair alone with no warning" {
+  is_first_closing = each(true, false)
+  var moves = stamping(deal.deal(1).queue())
+  if not is_first_closing { moves.extend([:close, :reopen]) }
+  tab = open_saved(json.encode(Saved { moves }))
+  miss_a_save(tab, Saved { moves: moves + [:strike(Pair { witch: :hester, animal: :goose })] })
+
+  tab.click("Close the office")
+  if is_first_closing { tab.click("Close it") }
+  expect tab.count(css(".letter")) == 0 and lines(tab).size == 5
+  tab.click("Close the office")
+  expect tab.has_text(css("dialog"), "alone: Hester, Winifred.")
 }

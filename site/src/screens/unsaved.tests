@@ -1,8 +1,88 @@
-// The warning that moves couldn't be saved.
-import test_tabs { BrowserTab, css, wait }
-import ./clerk { call, is_warned, lines, open_office, warning }
+// Moves that couldn't be saved because the storage was full, and the warning of them.
+import test_tabs { BrowserTab, css, open_tab, wait }
+import ./clerk { call, challenge, choose_day, is_warned, lines, open_office, uncover, warning }
 
 with test_tabs
+
+test "the day goes on while storage is full, and is saved once there's room" {
+  tab = open_office()
+  tab.click("Hester: Any fears?")
+  tab.set_storage_full(true)
+  uncover(tab, "Winifred", "Bryony")
+  tab.click("Register Bryony & Winifred")
+
+  tab.set_storage_full(false)
+  tab.click("Hester: How is home?")
+  tab.reload()
+  expect lines(tab) == ["Bryony & Winifred (new)"] and tab.count(css(".asked")) == 3
+}
+
+// This leaves a note that's saved, and a line in the register that isn't.
+fn open_with_an_unsaved_line() -> BrowserTab {
+  tab = open_office()
+  tab.click("Hester: How is home?")
+  tab.set_storage_full(true)
+  tab.click("Register Hester & Winifred")
+  tab.set_storage_full(false)
+  expect is_warned(tab) and lines(tab) == ["Hester & Winifred"]
+  tab
+}
+
+test "another tab's save wins over moves that weren't saved, and saving goes on" {
+  tab = open_with_an_unsaved_line()
+  other = open_tab("/")
+  other.click("Winifred: Any fears?")
+  other.close()
+
+  notes: List<Text> = ["dreads scarecrows (fading)", "aloof, and needs company", "nothing borrowed"]
+  for _ in 0..2 { tab.click("Hester: Any fears?") }
+  expect tab.texts(css(".asked .note")) == notes
+  expect tab.count(css(".entry")) == 0 and not is_warned(tab)
+
+  tab.click("Register Hester & Winifred")
+  tab.reload()
+  expect lines(tab) == ["Hester & Winifred"] and tab.texts(css(".asked .note")) == notes
+}
+
+test "a tab with moves that weren't saved follows another to a new day" {
+  (tab, other) = (open_with_an_unsaved_line(), open_tab("/"))
+  choose_day(other, 4)
+  expect tab.is_visible("Day 4") and tab.count(css(".asked, .entry")) == 0
+
+  tab.click("Register Keziah & Winifred")
+  for it in [tab, other] {
+    expect lines(it) == ["Keziah & Winifred"]
+    it.reload()
+    expect lines(it) == ["Keziah & Winifred"]
+  }
+}
+
+test "if no other tab has saved, the next move saves those that weren't, and the warning goes" {
+  tab = open_with_an_unsaved_line()
+
+  // Making room may have cleared or spoiled what was saved.
+  tab.store(:local, "registry", each(tab.stored(:local, "registry"), none, "\{"))
+  tab.click("Winifred: Any fears?")
+  expect not is_warned(tab)
+  tab.reload()
+  expect lines(tab) == ["Hester & Winifred"]
+  expect tab.texts(css(".asked .note")) == ["aloof, and needs company", "nothing borrowed"]
+}
+
+test "a confession that wasn't saved leaves the screen when another tab's save wins" {
+  (tab, other) = (open_office(), open_office())
+  tab.set_storage_full(true)
+  challenge(tab, "Winifred", :appetite, "Bryony")
+  if each(true, false) {
+    tab.click("Back to the desk")
+    tab.click("Winifred: Why swap?")
+  }
+
+  tab.set_storage_full(false)
+  other.click("Next, please!")
+  other.click("Griselda: Any fears?")
+  expect tab.screen() == open_tab("/").screen()
+}
 
 fn is_warning_in_view(tab: BrowserTab, width: Int, height: Int) -> Bool {
   if not is_warned(tab) { return false }
