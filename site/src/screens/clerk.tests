@@ -1,6 +1,6 @@
 // Steps and readings that the page tests share.
 import json
-import test_tabs { BrowserTab, css, open_blank_tab, open_tab }
+import test_tabs { BoundingBox, BrowserTab, css, open_blank_tab, open_tab }
 import ../office { Saved }
 import ../rules/deal { DayNumber }
 import ../rules/samples { asking_about_home, stamping, uncovering }
@@ -115,3 +115,11 @@ pub fn forecast_on_scales(tab: BrowserTab) -> Text {
 pub fn warning() -> Text { css("[role=alert]", showing: "be saved") }
 
 pub fn is_warned(tab: BrowserTab) -> Bool { tab.is_visible(warning()) }
+
+// Whether one box lies wholly inside another.
+pub fn holds(outer: BoundingBox, inner: BoundingBox) -> Bool {
+  outer.x <= inner.x
+    and inner.x + inner.width <= outer.x + outer.width
+    and outer.y <= inner.y
+    and inner.y + inner.height <= outer.y + outer.height
+}

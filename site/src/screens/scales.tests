@@ -3,8 +3,8 @@ import ../rules/cast { Pair }
 import ../rules/deal
 import ../rules/samples { asking_about_home, stamping, uncovering }
 import ./clerk {
-  accuse, choose_day, close_leaving_some_alone, forecast_at_desk, forecast_on_scales, lines,
-  open_after, open_knowing_all, open_office,
+  accuse, choose_day, close_leaving_some_alone, forecast_on_scales, lines, open_after,
+  open_knowing_all, open_office,
 }
 
 with test_tabs
@@ -140,42 +140,6 @@ test "a registered pairing can be struck out on the Scales" {
   expect lines(tab).size == 5 and forecast_on_scales(tab) == "26 hearts"
   expect tab.texts(css("[aria-label='Tickets 1 and 3'] .cost"))
     == ["", "Would leave Bryony alone.", "Would leave Tansy alone."]
-}
-
-fn take_back(tab: BrowserTab) { tab.click(css(".scales .take-back")) }
-
-test "a choice is taken back whole, and the Scales stay open" {
-  tab = open_knowing_all(1)
-  tab.click("Scales")
-  before = tab.texts(css(".scales"))
-  tab.click("Choose Bryony & Winifred")
-  expect forecast_on_scales(tab) == "23 hearts"
-
-  take_back(tab)
-  expect lines(tab) == [
-    "Hester & Winifred", "Griselda & Russet", "Bryony & Tansy", "Dorcas & Quibble",
-    "Isolde & Mudge", "Juniper & Zebedee",
-  ]
-  expect forecast_on_scales(tab) == "24 hearts" and tab.texts(css(".scales")) == before
-}
-
-test "presses on the Scales are taken back at the desk after a reload, but for one that did nothing" {
-  tab = open_knowing_all(1)
-  tab.click("Scales")
-  on_paper = lines(tab)
-  for (tickets, hearts) in [("2 and 5", 30), ("2 and 5", 30), ("1 and 3", 26)] {
-    tab.click("Let the swaps stand: Tickets {tickets}")
-    expect forecast_on_scales(tab) == "{hearts} hearts"
-  }
-
-  tab.reload()
-  for hearts in [30, 24] {
-    tab.click("Take back")
-    expect forecast_at_desk(tab) == "{hearts} hearts"
-  }
-
-  tab.click("Take back")
-  expect lines(tab) == on_paper[..5]
 }
 
 test "two tabs take turns on the Scales, and each sees the other's press whole" {

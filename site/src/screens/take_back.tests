@@ -1,11 +1,12 @@
+// What "Take back" does, at the desk and on the Scales. Its place is in take_back_layout.tests.
 import random
 import test_tabs { BrowserTab, css, open_tab }
 import ../rules/deal
 import ../rules/samples { stamping, uncovering }
 import ../words/names { pair_name }
 import ./clerk {
-  choose_day, close_leaving_some_alone, forecast_at_desk, lines, open_after, open_as_on_paper,
-  open_office, open_saved, register, tallies, uncover,
+  choose_day, close_leaving_some_alone, forecast_at_desk, forecast_on_scales, lines, open_after,
+  open_as_on_paper, open_knowing_all, open_office, open_saved, register, tallies, uncover,
 }
 
 with test_tabs
@@ -44,6 +45,36 @@ test "what has been taken back never comes back" {
   expect lines(tab) == ["Hester & Winifred"]
   tab.click("Take back")
   expect lines(tab) == [] and tab.is_disabled("Take back")
+}
+
+test "a choice is taken back whole, and the Scales stay open" {
+  tab = open_knowing_all(1)
+  tab.click("Scales")
+  before = tab.texts(css(".scales"))
+  tab.click("Choose Bryony & Winifred")
+  expect forecast_on_scales(tab) == "23 hearts"
+
+  tab.click(css(".scales .take-back"))
+  expect lines(tab) == on_paper
+  expect forecast_on_scales(tab) == "24 hearts" and tab.texts(css(".scales")) == before
+}
+
+test "presses on the Scales are taken back at the desk after a reload, but for one that did nothing" {
+  tab = open_knowing_all(1)
+  tab.click("Scales")
+  for (tickets, hearts) in [("2 and 5", 30), ("2 and 5", 30), ("1 and 3", 26)] {
+    tab.click("Let the swaps stand: Tickets {tickets}")
+    expect forecast_on_scales(tab) == "{hearts} hearts"
+  }
+
+  tab.reload()
+  for hearts in [30, 24] {
+    tab.click("Take back")
+    expect forecast_at_desk(tab) == "{hearts} hearts"
+  }
+
+  tab.click("Take back")
+  expect lines(tab) == on_paper[..5]
 }
 
 test "one tab takes back another's press, and starting a day leaves nothing to take back" {

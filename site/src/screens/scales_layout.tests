@@ -1,9 +1,9 @@
 // These measure the Scales in Chromium, mostly on the first day that has a circle of four tickets.
-import test_tabs { BoundingBox, BrowserTab, css, wait }
+import test_tabs { BrowserTab, css, wait }
 import ../rules/deal
 import ../rules/samples { asking_about_home, stamping, uncovering }
 import ../words/names { pair_name }
-import ./clerk { open_after, open_knowing_all }
+import ./clerk { holds, open_after }
 
 with test_tabs
 
@@ -17,13 +17,6 @@ fn open_day_six(width: Int, is_asked: Bool) -> BrowserTab {
   tab.click("Scales")
   wait(1s)
   tab
-}
-
-fn holds(outer: BoundingBox, inner: BoundingBox) -> Bool {
-  outer.x <= inner.x
-    and inner.x + inner.width <= outer.x + outer.width
-    and outer.y <= inner.y
-    and inner.y + inner.height <= outer.y + outer.height
 }
 
 test "nothing in a circle of four overlaps, is cut off or scrolls sideways" {
@@ -76,37 +69,4 @@ test "each of a circle's eight pairings can be chosen by keyboard, on a phone" {
     tab.press("tab")
     expect tab.is_focused(css(".option [aria-label='Strike out {pair}']"))
   }
-}
-
-test "on a phone, Take back is in view at every circle, and can be pressed by keyboard" {
-  set_time_limit(120s)
-  tab = open_knowing_all(1)
-  tab.resize(320, 640)
-  expect not tab.bounding_box(css(".book h3")).overlaps(tab.bounding_box("Take back"))
-  tab.click("Scales")
-  wait(1s)
-
-  button = css(".scales .take-back")
-  place = tab.bounding_box(button)
-  expect holds(tab.bounding_box(css("dialog")), place) and place.y + place.height <= 640.0
-  others =
-    tab.bounding_boxes(css(".scales > header, .circles")) + [tab.bounding_box("Put them away")]
-  expect not others.any(other => other.overlaps(place))
-
-  // The Tab key scrolls through all of the circles, on its way to the button.
-  for _ in 0..tab.count(css(".circles button")) {
-    tab.press("tab")
-    expect holds(tab.bounding_box(css(".circles")), tab.bounding_box(css(":focus")))
-    expect tab.bounding_box(button) == place
-  }
-
-  expect not tab.overflows_horizontally(css("html, .book, dialog, .circles, .scales footer"))
-  tab.press("tab")
-  for left in reverse 0..6 {
-    expect tab.is_focused(button)
-    tab.press(if left % 2 == 0 { "enter" } else { "space" })
-    expect tab.count(css(".option .stamp")) == left
-  }
-
-  expect tab.is_disabled(button) and tab.is_focused(css(".scales footer"))
 }

@@ -4,11 +4,11 @@ import ../rules/deal
 import ../rules/samples { asking_about_home, stamping, uncovering }
 import ../rules/sitting { Move }
 import ../words/names { pair_name }
-import ./clerk { call, open_after, open_as_on_paper, uncover, warning }
+import ./clerk { call, holds, open_after, open_as_on_paper, open_knowing_all, uncover, warning }
 
 with test_tabs
 
-const at_the_desk = ".book .take-back"
+const desk_button = ".book .take-back"
 
 fn scroll_to_the_foot(tab: BrowserTab) {
   tab.scroll_by(css(".next"), 0.0, 5000.0)
@@ -17,7 +17,7 @@ fn scroll_to_the_foot(tab: BrowserTab) {
 
 // Returns how many lines the register has after each press.
 fn press_one_spot(tab: BrowserTab, presses: Int) -> List<Int> {
-  tab.hover(css(at_the_desk))
+  tab.hover(css(desk_button))
   List.filled_by(presses, _ => {
     tab.pointer_down()
     tab.pointer_up()
@@ -80,7 +80,7 @@ test "whatever is taken back, at any ticket, neither the button nor the page's f
   tab = open_a_long_history(each(320, 620, 1280), 700)
   call(tab, pair_name(each(deal.deal(6).queue())))
   scroll_to_the_foot(tab)
-  expect_no_movement(tab, at_the_desk)
+  expect_no_movement(tab, desk_button)
 }
 
 test "whatever is taken back on the Scales, their button stays put, in a window of any height" {
@@ -93,9 +93,42 @@ test "whatever is taken back on the Scales, their button stays put, in a window 
 test "Take back goes on working when its own press brings the warning over it" {
   set_time_limit(120s)
   tab = open_as_on_paper(1)
-  place = tab.bounding_box(css(at_the_desk))
+  place = tab.bounding_box(css(desk_button))
   tab.resize(1280, (place.y + place.height).to_int() else panic("it isn't on the page"))
   tab.set_storage_full(true)
   expect press_one_spot(tab, 3) == [5, 4, 3]
-  expect tab.bounding_box(warning()).overlaps(tab.bounding_box(css(at_the_desk)))
+  expect tab.bounding_box(warning()).overlaps(tab.bounding_box(css(desk_button)))
+}
+
+test "on a phone, Take back is in view at every circle, and can be pressed by keyboard" {
+  set_time_limit(120s)
+  tab = open_knowing_all(1)
+  tab.resize(320, 640)
+  expect not tab.bounding_box(css(".book h3")).overlaps(tab.bounding_box("Take back"))
+  tab.click("Scales")
+  wait(1s)
+
+  button = css(".scales .take-back")
+  place = tab.bounding_box(button)
+  expect holds(tab.bounding_box(css("dialog")), place) and place.y + place.height <= 640.0
+  others =
+    tab.bounding_boxes(css(".scales > header, .circles")) + [tab.bounding_box("Put them away")]
+  expect not others.any(other => other.overlaps(place))
+
+  // The Tab key scrolls through all of the circles, on its way to the button.
+  for _ in 0..tab.count(css(".circles button")) {
+    tab.press("tab")
+    expect holds(tab.bounding_box(css(".circles")), tab.bounding_box(css(":focus")))
+    expect tab.bounding_box(button) == place
+  }
+
+  expect not tab.overflows_horizontally(css("html, .book, dialog, .circles, .scales footer"))
+  tab.press("tab")
+  for left in reverse 0..6 {
+    expect tab.is_focused(button)
+    tab.press(if left % 2 == 0 { "enter" } else { "space" })
+    expect tab.count(css(".option .stamp")) == left
+  }
+
+  expect tab.is_disabled(button) and tab.is_focused(css(".scales footer"))
 }
