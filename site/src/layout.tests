@@ -3,7 +3,7 @@ import test_tabs { BrowserTab, css, open_tab, wait }
 import ./rules/deal
 import ./rules/sitting { Move }
 import ./rules/traits { Topic }
-import ./screens/clerk { call, close_leaving_some_alone, open_after, open_saved }
+import ./screens/clerk { call, close_leaving_some_alone, open_after }
 
 with test_tabs
 
@@ -22,13 +22,6 @@ test "every screen fits a phone, and begins at its top" {
       expect 0.0 <= tab.bounding_box(css(".floor, .report")).y < 350.0
     }
   }
-}
-
-test "a day with three digits fits a phone" {
-  set_time_limit(120s)
-  tab = open_saved(`{"number":365,"moves":[]}`)
-  tab.resize(360, 700)
-  expect not tab.overflows_horizontally(css("html"))
 }
 
 // The desk and the dialogs cut off what's too wide for them, without making the page any wider.

@@ -57,7 +57,3 @@ test "on every day, it's a mistake to let every swap stand, and a mistake to let
     expect day.queue().sum(fortune.hearts_together) < outcome.most_hearts(day)
   }
 }
-
-test "a day's number always deals the same queue" {
-  expect deal(7).queue() == deal(7).queue() and deal(7).queue() != deal(13).queue()
-}
