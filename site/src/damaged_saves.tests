@@ -47,6 +47,17 @@ test "the first screen says that a save couldn't be read, until play has been sa
   expect not tab.is_visible(apology)
 }
 
+test "a save that couldn't be read is kept aside, whole, once play has been saved" {
+  unreadable = `{"number":4,"moves":[{"ask":["kez`
+  tab = open_saved(unreadable)
+  tab.click("Open the office")
+  tab.click("Hester: Any fears?")
+  tab.reload()
+  expect tab.is_visible("Day 1")
+    and tab.texts(css(".asked .note")) == ["dreads scarecrows (fading)"]
+  expect tab.stored(:local, "registry.unread") == unreadable
+}
+
 test "someone with no save isn't told that it couldn't be read" {
   tab = open_tab("/")
   expect tab.is_visible("Open the office") and not tab.is_visible(apology)

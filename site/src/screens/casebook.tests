@@ -33,6 +33,20 @@ test "a search finds who owns a habit, and who has been seen with it" {
   expect tab.texts(css("tbody .named")) == ["Griselda", "Bryony"]
 }
 
+test "the heading Name sorts the rows, and then reverses them" {
+  by_name: List<Text> = [
+    "Bryony", "Dorcas", "Griselda", "Hester", "Isolde", "Juniper", "Mudge", "Quibble", "Russet",
+    "Tansy", "Winifred", "Zebedee",
+  ]
+
+  tab = open_office()
+  tab.click("Casebook")
+  tab.click("Name")
+  expect tab.texts(css("tbody .named")) == by_name
+  tab.click("Name")
+  expect tab.texts(css("tbody .named")) == by_name.reversed()
+}
+
 test "a row says which question found nothing borrowed, and gives any earlier bond" {
   tab = open_office()
   tab.click("Winifred: Any fears?")

@@ -1,5 +1,5 @@
 import test_tabs { css }
-import ./clerk { call, lines, open_office, uncover }
+import ./clerk { accuse, call, lines, open_office, uncover }
 
 with test_tabs
 
@@ -54,4 +54,19 @@ test "an animal can't be registered again until its line is struck out" {
   expect tab.texts(css(".ticket-marks"))[0] == "swapped"
   call(tab, "Bryony & Tansy")
   expect tab.texts(css(".pairing footer")) == ["Bryony is registered with Winifred.", "Registered"]
+}
+
+test "a pair on paper whose halves are both taken has no button, and says who has each" {
+  tab = open_office()
+  accuse(tab, "Winifred", :appetite, "Bryony")
+  accuse(tab, "Tansy", :manner, "Hester")
+  call(tab, "Hester & Winifred")
+  card = ".pairing[aria-label='Hester & Winifred']"
+  expect tab.count(css("{card} button")) == 1
+
+  tab.click("Register Bryony & Winifred")
+  tab.click("Register Hester & Tansy")
+  expect tab.count(css("{card} button")) == 0
+  expect tab.texts(css("{card} footer"))
+    == ["Hester is registered with Tansy. Winifred is registered with Bryony."]
 }

@@ -165,6 +165,24 @@ test "each seal says whether it was awarded, and why" {
   expect tab.texts(css(".missed b")) == ["Hester & Tansy:", "Griselda & Mudge:", "Isolde & Russet:"]
 }
 
+// This is the example in README.md.
+test "one bond that's found and registered earns the Light Touch alone" {
+  tab = open_office()
+  uncover(tab, "Winifred", "Bryony")
+  expect tab.texts(css(".asked .note")) == ["craves pickles"]
+  tab.click("Register Bryony & Winifred")
+  close_leaving_some_alone(tab)
+
+  expect tab.count(css(".letter")) == 11
+  expect tab.texts(css(".seals p")) == [
+    "You found 1 of 4 secret bonds.",
+    "Nobody complained about you.",
+    "20 hearts, of a possible 32.",
+  ]
+  expect tab.texts(css(".seals h3"))
+    == ["The Sharp Eye withheld", "The Light Touch awarded", "The Kind Heart withheld"]
+}
+
 test "the best register earns the Kind Heart, whatever was missed and whoever complained" {
   tab = open_office()
   expect accuse(tab, "Hester", :appetite, "Tansy")[0] == "Hester lodges a complaint"

@@ -24,3 +24,14 @@ test "the bell calls each pair in turn, and then the first again" {
     expect tab.texts(css(".counter"))[0].starts_with(witch)
   }
 }
+
+test "the arrow keys move along the queue and round its end, and save nothing" {
+  tab = open_office()
+  tab.focus(css("[role=tab]", showing: "Hester & Winifred"))
+  for (key, witch) in [("right", "Griselda"), ("left", "Hester"), ("left", "Juniper")] {
+    tab.press(key)
+    expect tab.texts(css(".counter"))[0].starts_with(witch)
+  }
+
+  expect tab.stored_keys(:local).is_empty()
+}

@@ -1,6 +1,8 @@
 // Moves that couldn't be saved because the storage was full, and the warning of them.
 import test_tabs { BrowserTab, css, open_tab, wait }
-import ./clerk { call, challenge, choose_day, is_warned, lines, open_office, uncover, warning }
+import ./clerk {
+  call, challenge, choose_day, is_warned, lines, open_office, register, uncover, warning,
+}
 
 with test_tabs
 
@@ -15,6 +17,22 @@ test "the day goes on while storage is full, and is saved once there's room" {
   tab.click("Hester: How is home?")
   tab.reload()
   expect lines(tab) == ["Bryony & Winifred (new)"] and tab.count(css(".asked")) == 3
+}
+
+test "a closing that wasn't saved shows the letters, and a reload makes it the first again" {
+  tab = open_office()
+  on_paper = tab.texts(css(".ticket-names"))
+  register(tab, on_paper.map(pair => pair[..]))
+  tab.set_storage_full(true)
+  tab.click("Close the office")
+  tab.click("Close it")
+  expect tab.count(css(".letter")) == 6
+  expect tab.texts(warning()) == ["Your changes couldn’t be saved."]
+
+  tab.reload()
+  expect lines(tab).size == 6 and lines(tab) == on_paper and not is_warned(tab)
+  tab.click("Close the office")
+  expect tab.has_text(css("dialog"), "The seals will be final")
 }
 
 // This leaves a note that's saved, and a line in the register that isn't.
