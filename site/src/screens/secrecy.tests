@@ -1,5 +1,4 @@
-// Draws what a clerk has done, and works out every word on the Scales from just what that clerk
-// could know. So a leak, or a recommendation, would show as a difference.
+// The page mustn't give away what the clerk hasn't found out. Colors are read by test/tints.py.
 import test_tabs { css }
 import ../rules/cast { Character, Pair }
 import ../rules/deal { DayNumber }
@@ -7,10 +6,31 @@ import ../rules/fortune
 import ../rules/samples { asking_about_home, stamping, uncovering }
 import ../rules/sitting { Move }
 import ../words/names { listed, name }
-import ./clerk { open_after }
+import ./clerk { accuse, call, open_after, open_office }
 
 with test_tabs
 
+// On day 1, tickets 1, 2, 3 and 5 have swapped.
+test "a card's classes don't tell who has swapped, until the bond is uncovered" {
+  tab = open_office()
+  on_paper = tab.texts(css(".ticket-names"))
+  for pair in on_paper {
+    call(tab, pair)
+    expect tab.attribute(css(".pairing"), "class") == "paper pairing"
+  }
+
+  tab.click("Scales")
+  expect tab.count(css(".option")) == 6 and tab.count(css("[class='option']")) == 6
+
+  tab.click("Put them away")
+  accuse(tab, "Winifred", :appetite, "Bryony")
+  tab.click("Scales")
+  expect tab.count(css(".option")) == 7 and tab.count(css("[class='option']")) == 6
+  expect tab.attribute(css(".option.new"), "aria-label") == "Bryony & Winifred"
+}
+
+// The rest draws what a clerk has done, and works out every word on the Scales from just what that
+// clerk could know. So a leak, or a recommendation, would show as a difference.
 data Notes { queue: List<Pair>, bonds: List<Pair>, asked: List<Character>, lines: List<Pair> }
 
 fn Notes.partner(self, who: Character) -> Character? {
@@ -115,6 +135,7 @@ test "the Scales say just what follows from the clerk's notes" (
     "The Scales The day’s forecast: {notes.total(day.applicants.keys())} Every figure is in hearts. Ask “How is home?” to narrow them. on paper uncovered registered {circles.join(" ")} Take back Put them away",
   ]
   expect tab.count(css(".seat")) == day.applicants.size
+  expect tab.count(css(".option.new")) == notes.bonds.size
   expect tab.count(css(".ring .uncovered")) == notes.bonds.size
   expect tab.count(css(".ring .registered")) == notes.lines.size
 }
