@@ -53,7 +53,7 @@ A *move* is one thing that the clerk does, such as a question or a stamp. *Heart
 | Choosing a pairing on the Scales registers it, and strikes out just the lines in its way. The warning names just those who would lose their partner. "As on paper" and "Let the swaps stand" give a circle just those lines, and every other line stays. | Which lines are left, and whom the warning names, are proved. That the other lines keep their order is only tested. | amendments.stet |
 | No register brings more hearts than the one under "What would have been kindest?", and none as good is fewer changes away. It's offered just when it beats the present one, with the changes that lead to it and everyone whose hearts would differ. | Proved, except for counting the changes, so "fewest" is only tested, on all 365 days. That it reaches the "possible" figure, and marks the hidden bonds, is only tested too. | kindest.stet |
 
-The compiler also checks that every save goes through one function, in office.stet.
+The compiler also checks that every save goes through one function, in saving.stet.
 
 ### What's only tested
 

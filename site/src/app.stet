@@ -1,5 +1,6 @@
 import widgets/dialog
 import ./office
+import ./saving
 import ./screens/book { Book }
 import ./screens/desk { Desk }
 import ./screens/masthead { Masthead }
@@ -10,7 +11,7 @@ import ./screens/unsaved { Unsaved }
 import ./screens/welcome { Welcome }
 
 // Every save goes through the one function that knows about other tabs.
-claim never uses Storage.set except [office.save]
+claim never uses Storage.set except [saving.save]
 
 view Page() {
   <div class="office light">
@@ -18,10 +19,10 @@ view Page() {
       <Welcome/>
     } else {
       <Masthead/>
-      if office.sitting.is_closed { <Post/> } else { <Hall key={office.game_id}/> }
+      if office.sitting.is_closed { <Post/> } else { <Hall key={saving.game_id}/> }
     }
     <dialog.ConfirmDialog/>
-    if office.is_unsaved { <Unsaved/> }
+    if saving.is_unsaved { <Unsaved/> }
   </div>
 }
 

@@ -2,11 +2,11 @@
 // found with the Tab key, so one that's added later is pressed too.
 import json
 import test_tabs { BrowserTab, css, wait }
-import ./office { Saved }
 import ./rules/cast { Pair }
 import ./rules/deal
 import ./rules/samples
 import ./rules/sitting { Move }
+import ./saving { Saved }
 import ./screens/clerk { miss_a_save, open_saved, saved_game }
 
 with test_tabs

@@ -1,7 +1,7 @@
 // Several tabs on one game, and tabs that have missed another's save.
 import test_tabs { css }
-import ./office { Saved }
 import ./rules/cast { Pair }
+import ./saving { Saved }
 import ./screens/clerk {
   choose_day, lines, miss_a_save, open_office, open_saved, saved_game, tallies, uncover,
 }

@@ -1,9 +1,9 @@
 import json
 import test_tabs { BrowserTab, css, open_tab }
-import ../office { Saved }
 import ../rules/cast { Pair }
 import ../rules/deal
 import ../rules/samples { asking_about_home, stamping, uncovering }
+import ../saving { Saved }
 import ./clerk {
   choose_day, close_leaving_some_alone, forecast_at_desk, lines, miss_a_save, open_after,
   open_as_on_paper, open_office, open_saved, uncover,

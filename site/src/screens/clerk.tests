@@ -1,11 +1,11 @@
 // Steps and readings that the page tests share.
 import json
 import test_tabs { BoundingBox, BrowserTab, css, open_blank_tab, open_tab }
-import ../office { Saved }
 import ../rules/deal { DayNumber }
 import ../rules/samples { asking_about_home, stamping, uncovering }
 import ../rules/sitting { Move }
 import ../rules/traits { Topic }
+import ../saving { Saved }
 
 pub fn open_office() -> BrowserTab {
   tab = open_tab("/")

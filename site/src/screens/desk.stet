@@ -5,6 +5,7 @@ import ../art/scenery { Wall }
 import ../office
 import ../rules/applicant { Applicant }
 import ../rules/sitting { Question }
+import ../saving
 import ../words/confessions
 import ../words/habits
 import ../words/names
@@ -26,7 +27,7 @@ view Half(applicant: Applicant) {
   var is_watching = false
 
   task greet_again {
-    restart on office.setbacks
+    restart on saving.times_moves_lost
 
     @is_watching = false
     @words = talk.greeting(@who)

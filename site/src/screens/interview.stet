@@ -4,6 +4,7 @@ import ../office
 import ../rules/applicant { Applicant }
 import ../rules/sitting { Question }
 import ../rules/traits { Habit }
+import ../saving
 import ../words/names
 import ./challenge { ChallengeDialog }
 
@@ -21,7 +22,7 @@ pub view Interview(applicant: Applicant, on.ask: Question, on.ask_why) {
   var challenged: Habit? = none
 
   task drop_the_challenge {
-    restart on office.setbacks
+    restart on saving.times_moves_lost
 
     @challenged = none
   }

@@ -1,6 +1,7 @@
 // The top of the page, with the clerk's tally and the buttons that open dialogs.
 import icons { Icon }
 import ../office
+import ../saving
 import ./calendar { Calendar }
 import ./casebook { Casebook }
 import ./handbook { Handbook }
@@ -13,7 +14,7 @@ pub view Masthead() {
 
   // Another tab may close the office, or start a day, while the Scales are out.
   task put_the_scales_away {
-    restart on office.game_id, office.sitting.is_closed
+    restart on saving.game_id, office.sitting.is_closed
 
     if @open == :scales { @open = none }
   }

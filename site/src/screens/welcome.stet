@@ -2,6 +2,7 @@
 import ../art/portrait { Portrait }
 import ../office
 import ../rules/cast { Character }
+import ../saving
 
 // These are only here to be looked at, so they give nothing away about the first day.
 const parade: List<(Character, Character)> = [(:agatha, :toad), (:cordelia, :owl), (:keziah, :cat)]
@@ -9,7 +10,7 @@ const parade: List<(Character, Character)> = [(:agatha, :toad), (:cordelia, :owl
 pub view Welcome() {
   <main class="welcome">
     <h1>"The Registry of Familiars"</h1>
-    if office.is_save_unreadable {
+    if saving.is_unreadable {
       <p class="paper apology" role="alert">
         "The saved day couldn’t be read, so the office is starting afresh."
       </p>
