@@ -9,6 +9,7 @@
 .pairing header { display: flex; align-items: center; gap: 0.6rem; line-height: 1.15; }
 .pairing h2 { font-size: 1.05rem; line-height: inherit; }
 .pairing footer { display: grid; place-items: center; min-height: 2rem; }
+/* This is never seen, and only takes up room: see `longest_obstacle` in pairings.stet. */
 .pairing footer::before { content: attr(data-longest); visibility: hidden; }
 .pairing footer::before, .pairing footer > * { grid-area: 1 / 1; }
 .pairing footer button { width: 100%; height: 2rem; min-height: 0; }

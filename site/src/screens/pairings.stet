@@ -29,8 +29,7 @@ view Pairing(pair: Pair) {
       </div>
     </header>
     <Outlook pair={pair}/>
-    // There's always room for the longest obstacle, so that none moves "Take back".
-    <footer data-longest={obstacle(pair, who => other_partner(who, pair))}>
+    <footer data-longest={longest_obstacle(pair)}>
       if @is_registered {
         <span class="stamp">"Registered"</span>
       } else if office.sitting.can_stamp(pair) {
@@ -43,25 +42,33 @@ view Pairing(pair: Pair) {
           "Register"
         </button>
       } else {
-        <p class="obstacle">{obstacle(pair, who => office.sitting.register.partner_of(who))}</p>
+        <p class="obstacle">{obstacle(pair)}</p>
       }
     </footer>
   </section>
 }
 
-// Whom else `who` could be registered with, as far as the clerk knows.
-fn other_partner(who: Character, pair: Pair) -> Character? {
-  secret = try office.sitting.confessed_pair(who)
-  applicant = office.day.applicant(who)
-  if pair == secret { applicant.on_paper } else { applicant.bonded }
+// Why a pairing can't be registered.
+fn obstacle(pair: Pair) -> Text {
+  [pair.witch, pair.animal]
+    .filter_map(who => already_taken(who, try office.sitting.register.partner_of(who)))
+    .join(" ")
 }
 
-fn obstacle(pair: Pair, partner_of: fn(Character) -> Character?) -> Text {
-  taken = [pair.witch, pair.animal].filter_map(who => {
-    "{name(who)} is registered with {name(try partner_of(who))}."
-  })
+// Nobody sees this text. The footer lays it out invisibly (register.css), so that its height stays
+// the same as the register changes, and "Take back" doesn't move. An obstacle is at its longest
+// when each half who has confessed is registered with their other partner.
+fn longest_obstacle(pair: Pair) -> Text {
+  is_old = office.day.is_on_paper(pair)
+  [pair.witch, pair.animal]
+    .filter(who => office.sitting.confessed_pair(who) is not none)
+    .map(who => office.day.applicant(who))
+    .map(it => already_taken(it.who, if is_old { it.bonded } else { it.on_paper }))
+    .join(" ")
+}
 
-  taken.join(" ")
+fn already_taken(who: Character, partner: Character) -> Text {
+  "{name(who)} is registered with {name(partner)}."
 }
 
 // Needs and tempers aren't in the papers, so they show only once the clerk has asked.
