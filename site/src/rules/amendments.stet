@@ -29,6 +29,7 @@ pub fn choosing(sitting: Sitting, pair: Pair) -> Move {
   replacing(sitting, [pair.witch, pair.animal], [pair])
 }
 
+// The cost of choosing a pairing, which the Scales show as "Would leave … alone."
 pub fn left_alone_by(register: Register, pair: Pair) -> List<Character> {
   claim every who: Character {
     result.has(who)
@@ -41,8 +42,8 @@ pub fn left_alone_by(register: Register, pair: Pair) -> List<Character> {
     .filter(who => not pair.has(who))
 }
 
-// Nobody loses their partner without a warning, and no warning is a false alarm.
-pub proof fn the_warning_comes_true(sitting: Sitting, pair: Pair, who: Character) {
+// The cost that's shown names everyone who would lose their partner, and nobody else.
+pub proof fn the_cost_comes_true(sitting: Sitting, pair: Pair, who: Character) {
   require is_offered(sitting, pair)
 
   spec before = sitting.register

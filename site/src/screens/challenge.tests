@@ -78,7 +78,7 @@ test "the wrong suspect brings a complaint, and the clerk can try again" {
   expect tallies(tab) == ["1 of 4", "1"]
 }
 
-test "the dialog warns the clerk off a habit only if it's fading" {
+test "the dialog puts the clerk off a habit only if it's fading" {
   tab = open_after(4, [])
   call(tab, "Isolde & Parson")
   tab.click("Parson: Any fears?")

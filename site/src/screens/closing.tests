@@ -118,7 +118,7 @@ test "a question about closing the office goes away when another tab changes the
   expect first.count(css(".letter")) == 12 and first.is_visible("Day 2")
 }
 
-test "nobody is left alone without a warning, though another tab strikes them out meanwhile" {
+test "nobody is left alone without a question, though another tab strikes them out meanwhile" {
   (first, second) = (open_office(), open_office())
   first.click("Register Hester & Winifred")
   first.click("Close the office")
@@ -131,7 +131,7 @@ test "nobody is left alone without a warning, though another tab strikes them ou
   expect first.count(css(".letter")) == 12
 }
 
-test "a tab that missed a striking out doesn't leave that pair alone with no warning" {
+test "a tab that missed a striking out doesn't leave that pair alone without a question" {
   is_first_closing = each(true, false)
   var moves = stamping(deal.deal(1).queue())
   if not is_first_closing { moves.extend([:close, :reopen]) }

@@ -109,7 +109,7 @@ test "a press from before the closing can be taken back, and the seals stay as t
   expect tab.texts(css(".seals li")) == seals and tab.count(css(".letter")) == 7
 }
 
-test "nobody is left alone without a warning, though another tab takes their line back meanwhile" {
+test "nobody is left alone without a question, though another tab takes their line back meanwhile" {
   (first, second) = (open_as_on_paper(1), open_tab("/"))
   first.click("Close the office")
   second.click("Take back")

@@ -49,7 +49,7 @@ test "the spot holds when the first press brings a line back" {
 }
 
 // Day 6, with its new pairs stamped and struck out, and then its old ones stamped. Taking that back
-// changes every line, forecast, stamp and warning that a register can bring.
+// changes every line, forecast, stamp and obstacle that a register can bring.
 fn open_a_long_history(width: Int, height: Int) -> BrowserTab {
   day = deal.deal(6)
   research = uncovering(day, day.secrets()) + asking_about_home(day.queue().map(pair => pair.witch))
