@@ -103,6 +103,13 @@ pub fn Day.secrets(self) -> List<Pair> {
   @witches().filter(it => it.has_swapped()).map(it => it.who.paired_with(it.bonded))
 }
 
+// The pairs on paper and then the secret ones, whether or not the clerk has uncovered them.
+pub fn Day.pairings(self) -> List<Pair> {
+  claim every pair: Pair { result.has(pair) == (@is_on_paper(pair) or @is_secret(pair)) }
+
+  @queue() + @secrets()
+}
+
 fn Day.witches(self) -> List<Applicant> {
   claim every it in result { it.who.kind == :witch and @applicants.get(it.who) == it }
   claim every who, it in @applicants { who.kind != :witch or result.has(it) }

@@ -71,8 +71,8 @@ pub proof fn nothing_is_kinder_or_nearer(day: Day, present: Register, rival: Reg
     changes(day, present, best) <= changes(day, present, rival)
   }
 
-  prove every it in registers_of(pairings(day)) {
-    if agrees(it, rival, pairings(day)) {
+  prove every it in registers_of(day.pairings()) {
+    if agrees(it, rival, day.pairings()) {
       hearts(day, it) == hearts(day, rival)
         and changes(day, present, it) == changes(day, present, rival)
     }
@@ -93,25 +93,25 @@ proof fn the_order_of_lines_is_no_matter(
 
   prove every who: Character { one.partner_of(who) == other.partner_of(who) }
   proof filter_same(
-    pairings(day),
+    day.pairings(),
     pair => one.pairs.has(pair) and not present.pairs.has(pair),
     pair => other.pairs.has(pair) and not present.pairs.has(pair),
   )
 }
 
+// Several registers may bring the most hearts, and this has to list them all to find the nearest.
+// Where only the figure is wanted, `outcome.most_hearts` is far quicker.
 fn nearest_best(day: Day, present: Register) -> Register {
   claim is_possible(day, result)
-  claim every it in registers_of(pairings(day)) {
+  claim every it in registers_of(day.pairings()) {
     hearts(day, it) < hearts(day, result)
       or (hearts(day, it) == hearts(day, result)
         and changes(day, present, result) <= changes(day, present, it))
   }
 
-  registers_of(pairings(day)).min_by(it => (-hearts(day, it), changes(day, present, it)))
+  registers_of(day.pairings()).min_by(it => (-hearts(day, it), changes(day, present, it)))
     else panic("even the empty register is missing")
 }
-
-fn pairings(day: Day) -> List<Pair> { day.queue() + day.secrets() }
 
 // Every register that can be made of these pairs. A day has fewer than a thousand.
 fn registers_of(pairs: [Pair]) -> List<Register> {
@@ -156,7 +156,7 @@ fn only_in(day: Day, one: Register, other: Register) -> List<Pair> {
     }
   }
 
-  pairings(day).filter(pair => one.pairs.has(pair) and not other.pairs.has(pair))
+  day.pairings().filter(pair => one.pairs.has(pair) and not other.pairs.has(pair))
 }
 
 fn changes(day: Day, from: Register, to: Register) -> Int {

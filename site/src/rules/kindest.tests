@@ -32,7 +32,7 @@ test "on every day, the advice leads to the most hearts possible by the fewest c
   set_time_limit(120s)
   for number in 1..=deal.last_day {
     day = deal.deal(number)
-    endings = all_endings(replay(day, uncovering(day, day.secrets())), day.queue() + day.secrets())
+    endings = all_endings(replay(day, uncovering(day, day.secrets())), day.pairings())
     most = outcome.most_hearts(day)
     best_endings = endings.filter(it => outcome.total_hearts(it) == most)
 

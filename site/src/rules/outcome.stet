@@ -141,10 +141,12 @@ proof fn a_household_adds_up(home: Household, members: [Character], register: Re
   }
 }
 
-// The most hearts that any register of old and new pairings could bring.
+// The most hearts that any register of old and new pairings could bring. `kindest.nearest_best`
+// comes to the same figure, but it lists every register, and takes some 25 times as long. The
+// report asks for this up to three times, so it keeps a search of its own.
 pub fn most_hearts(day: Day) -> Int {
   all_alone = day.applicants.keys().sum(who => fortune.hearts(who, none))
-  all_alone + best_gain(day.queue() + day.secrets(), Register())
+  all_alone + best_gain(day.pairings(), Register())
 }
 
 // The most that could be gained by adding some of these pairs to the register.

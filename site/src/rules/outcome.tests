@@ -41,7 +41,7 @@ test "one confession and no complaint earns the Light Touch alone" {
 test "the most hearts are what the best of all possible stampings brings" {
   day = deal.deal(each(1..=12))
   start = replay(day, following_every_clue(day))
-  pairs = day.queue() + day.secrets()
+  pairs = day.pairings()
 
   var best = 0
   for choice in 0..(1 << pairs.size) {
@@ -60,7 +60,7 @@ test "on every day, the Kind Heart is for the best register and not the next bes
   set_time_limit(120s)
   for number in 1..=deal.last_day {
     day = deal.deal(number)
-    endings = all_endings(replay(day, following_every_clue(day)), day.queue() + day.secrets())
+    endings = all_endings(replay(day, following_every_clue(day)), day.pairings())
 
     // This counts one by one, where the report counts by households.
     totals = endings.map(

@@ -13,7 +13,7 @@ pub type Register { pub readonly pairs: List<Pair> }
 pub fn Register.new() -> Register { Register { pairs: [] } }
 
 pub fn Register.has_room_for(self, pair: Pair) -> Bool {
-  not @pairs.any(other => other.witch == pair.witch or other.animal == pair.animal)
+  not @pairs.any(other => other.overlaps(pair))
 }
 
 // Does nothing if either half is in the book already.

@@ -14,7 +14,7 @@ type Steps = List<Step> where it.size <= 12
 
 fn moves_for(day: Day, step: Step) -> List<Move> {
   informants = day.secrets().map(pair => day.informant(pair))
-  pairs = day.queue() + day.secrets()
+  pairs = day.pairings()
 
   match step {
     :uncover(pick) => {

@@ -38,7 +38,7 @@ test "each line runs from the middle of one partner's face to the middle of the 
   set_time_limit(120s)
   tab = open_day_six(each(320, 1024), false)
   day = deal.deal(6)
-  for pair in day.queue() + day.secrets() {
+  for pair in day.pairings() {
     line = tab.bounding_box(css("[data-pair='{pair_name(pair)}'] path:last-child"))
     hers = tab.bounding_box(css(".seat [data-who={pair.witch.name}]"))
     its = tab.bounding_box(css(".seat [data-who={pair.animal.name}]"))

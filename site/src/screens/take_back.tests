@@ -174,7 +174,7 @@ test "whatever two tabs press, Take back retraces what the register showed, back
   day = deal.deal(number)
   tabs = [open_after(number, uncovering(day, day.secrets()[1..])), open_tab("/")]
   tabs[1].click("Scales")
-  pairs = (day.queue() + day.secrets()).map(pair_name)
+  pairs = day.pairings().map(pair_name)
   places = [".decisions", ".scales"]
   var rng = random.new(number), remembered = List<(List<Text>, Text)>()
 
