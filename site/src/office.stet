@@ -2,7 +2,8 @@
 import ./rules/cast { Character }
 import ./rules/deal { DayNumber }
 import ./rules/forecast
-import ./rules/sitting as sittings { Move }
+import ./rules/replaying
+import ./rules/sitting { Move }
 import ./saving { Saved }
 
 var has_entered = false
@@ -11,9 +12,9 @@ var called: Character? = none
 pub live number = saving.game.number
 pub live day = deal.deal(@number)
 pub live queue = @day.queue()
-pub live sitting = sittings.replay(@day, saving.game.moves)
+pub live sitting = replaying.replay(@day, saving.game.moves)
 pub live days_forecast = forecast.for_the_day(@sitting)
-pub live first_closing = sittings.first_closing(@day, saving.game.moves)
+pub live first_closing = replaying.first_closing(@day, saving.game.moves)
 pub live has_closed_again = saving.game.moves.count(move => move == :close) > 1
 
 // The Registrar's note is for someone who hasn't made a move yet.

@@ -1,6 +1,7 @@
 import ./deal
+import ./replaying { replay }
 import ./samples { all_endings, uncovering }
-import ./sitting { Sitting, replay }
+import ./sitting { Sitting }
 
 fn lines_after(start: Sitting, move: Move) -> List<Pair> { start.after(move).register.pairs }
 

@@ -66,7 +66,7 @@ pub fn Applicant.alibi(self, habit: Habit) -> Character? {
 }
 
 // A clue is a borrowed habit that the papers don't account for. The dealer goes by these, so a
-// change here would change the days. Which habits bring a confession is up to `sitting.judge`.
+// change here would change the days. Which habits bring a confession is up to `judging.judge`.
 pub fn Applicant.clue(self, topic: Topic) -> Habit? {
   claim (result is not none) == (@shows(topic) is some(habit) and @alibi(habit) is none)
   claim result is none or result == @shows(topic)

@@ -1,6 +1,6 @@
 import ./deal
+import ./replaying { replay }
 import ./samples { uncovering }
-import ./sitting { replay }
 
 test "only uncovered bonds link tickets" {
   day = deal.deal(1)

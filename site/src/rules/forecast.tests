@@ -1,6 +1,7 @@
 import ./cast { Pair }
+import ./replaying { replay }
 import ./samples { asking_about_home, sample_day, uncovering }
-import ./sitting { Move, replay }
+import ./sitting { Move }
 
 fn after_asking(people: [Character]) -> Sitting { replay(sample_day(), asking_about_home(people)) }
 

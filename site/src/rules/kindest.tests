@@ -1,7 +1,8 @@
 import ./deal
 import ./outcome
+import ./replaying { replay }
 import ./samples { all_endings, stamping, uncovering }
-import ./sitting { Move, replay }
+import ./sitting { Move }
 
 fn distance(one: Sitting, other: Sitting) -> Int {
   (these, those) = (one.register.pairs, other.register.pairs)

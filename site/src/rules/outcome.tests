@@ -1,6 +1,7 @@
 import ./deal
+import ./replaying { replay }
 import ./samples { all_endings, challenging, challenging_each_clue, sample_day, stamping }
-import ./sitting { Move, replay }
+import ./sitting { Move }
 
 // This goes on challenging a pair who have confessed, which must bring no complaint.
 fn following_every_clue(day: Day) -> List<Move> {

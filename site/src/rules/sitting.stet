@@ -1,17 +1,15 @@
-// The clerk's day at the desk: what has been asked, uncovered and registered so far.
+// The clerk's day at the desk so far, and what each move does to it.
 import json { Json }
-import ./applicant { Applicant }
 import ./cast { Character, Pair }
 import ./day { Day }
+import ./judging { judge }
 import ./register { Register }
-import ./traits { Habit, Topic }
+import ./traits { Topic }
 
 pub type Question = habit(Topic) | home
 
 // The clerk puts it to `who` that they caught their habit under this topic from `suspect`.
 pub data Challenge { who: Character, topic: Topic, suspect: Character }
-
-pub type Verdict = confession | accounted_for(Character) | wrong_suspect
 
 // A press on the Scales strikes out some lines and then stamps others, all in one move.
 pub data Amendment { struck: List<Pair>, added: List<Pair> }
@@ -57,36 +55,6 @@ pub fn Sitting.new(take day: Day) -> Sitting {
   claim not result.can_take_back()
 
   Sitting { day }
-}
-
-pub fn judge(applicant: Applicant, topic: Topic, suspect: Character) -> Verdict {
-  spec shown = applicant.shows(topic)
-  spec is_kept_up = shown == applicant.bonded.habit(topic)
-
-  // It takes the secret partner's name, and a habit that isn't fading. The papers don't matter.
-  claim (result == :confession)
-    == (is_kept_up and suspect == applicant.bonded and suspect != applicant.on_paper)
-
-  // A complaint cites the partner on paper if they have the habit, and else the earlier bond only
-  // if the habit is fading.
-  claim if result != :confession {
-    if shown == applicant.on_paper.habit(topic) {
-      result == :accounted_for(applicant.on_paper)
-    } else if shown is not none and not is_kept_up {
-      applicant.earlier is some(former) and result == :accounted_for(former)
-    } else {
-      result == :wrong_suspect
-    }
-  }
-
-  habit = applicant.shows(topic) else return :wrong_suspect
-  is_fading = applicant.is_fading(habit)
-  if applicant.has_swapped() and suspect == applicant.bonded and not is_fading {
-    return :confession
-  }
-
-  partner = applicant.alibi(habit) else return :wrong_suspect
-  if partner == applicant.on_paper or is_fading { :accounted_for(partner) } else { :wrong_suspect }
 }
 
 pub fn Sitting.has_asked(self, who: Character, question: Question) -> Bool {
@@ -244,6 +212,12 @@ pub fn Sitting.play(edit self, move: Move) {
   }
 }
 
+// This is `play` as an expression, which a claim can use.
+pub fn Sitting.after(take self, move: Move) -> Sitting {
+  @play(move)
+  self
+}
+
 fn Sitting.challenge(edit self, challenge: Challenge) {
   if not @can_challenge(challenge.who, challenge.topic) { return }
 
@@ -283,81 +257,6 @@ proof fn striking_one_more(lines: [Pair], struck: [Pair], at: Size) {
   if lines.size > 0 { striking_one_more(lines[..lines.size - 1], struck, at) }
 }
 
-spec fn played(day: Day, moves: [Move]) -> Sitting {
-  last = moves.last() else return Sitting(day)
-  played(day, moves[..moves.size - 1]).after(last)
-}
-
-pub fn replay(take day: Day, moves: [Move]) -> Sitting {
-  // Every saved move is played once, in order, from a clean start.
-  claim identical(result, played(day, moves))
-
-  var sitting = Sitting(day)
-  for move in moves { sitting.play(move) }
-  sitting
-}
-
-// The day as it stood when the office was first closed, which is what the seals are awarded for.
-pub fn first_closing(day: Day, moves: [Move]) -> Sitting? {
-  claim (result is none) == not moves.has(:close)
-  claim every at in 0..moves.size {
-    if moves[at] == :close and not moves[..at].has(:close) {
-      result is some(settled) and identical(settled, played(day, moves[..at + 1]))
-    }
-  }
-
-  at = try moves.find(:close)
-  replay(day, moves[..at + 1])
-}
-
-// Nothing that's done after the first closing changes what the seals are awarded for.
-pub proof fn the_first_closing_is_final(day: Day, moves: [Move], so_far: Size) {
-  require so_far <= moves.size and moves[..so_far].has(:close)
-  claim identical(first_closing(day, moves), first_closing(day, moves[..so_far]))
-}
-
-// However the day has gone so far, a clue can still be found and followed up.
-pub proof fn a_clue_uncovers_its_swap(start: Sitting, who: Character, topic: Topic) {
-  require not start.is_closed and start.day.has(who)
-  require start.day.applicant(who).clue(topic) is not none
-
-  spec suspect = start.day.applicant(who).bonded
-  spec moves = [Move.ask(who, :habit(topic)), Move.challenge(Challenge { who, topic, suspect })]
-
-  claim start.after(moves[0]).after(moves[1]).uncovered.has(who.paired_with(suspect))
-}
-
-// However the day has gone so far, a clerk who names the secret partner, for a habit that isn't
-// fading, has the confession and no complaint.
-pub proof fn a_right_name_is_never_punished(start: Sitting, made: Challenge, habit: Habit) {
-  require not start.is_closed and start.has_asked(made.who, :habit(made.topic))
-  require start.day.applicants.get(made.who) is some(applicant)
-    and applicant.shows(made.topic) == habit
-    and not applicant.is_fading(habit)
-    and made.suspect == applicant.bonded
-    and made.suspect != applicant.on_paper
-
-  spec end = start.after(:challenge(made))
-
-  claim end.uncovered.has(made.who.paired_with(made.suspect))
-  claim start.complaints.has_all(end.complaints)
-}
-
-// Whatever the challenge, nobody says what would mislead the clerk.
-pub proof fn no_complaint_misleads(applicant: Applicant, topic: Topic, suspect: Character) {
-  require applicant.shows(topic) is not none
-
-  spec verdict = judge(applicant, topic, suspect)
-
-  // An earlier bond is never blamed for a habit that the present partner keeps up.
-  claim if verdict is :accounted_for(partner) and partner != applicant.on_paper {
-    applicant.shows(topic) != applicant.bonded.habit(topic)
-  }
-
-  // Nobody says "We've never met" of their own partner.
-  claim verdict != :wrong_suspect or suspect != applicant.bonded
-}
-
 // A press that changed the register, and then "Take back", leave the whole day just as it was.
 pub proof fn a_press_is_taken_back_whole(start: Sitting, press: Move) {
   require press.is_a_press() and start.after(press).register != start.register
@@ -371,22 +270,4 @@ pub proof fn an_idle_press_does_not_count(start: Sitting, press: Move) {
   require press.is_a_press() and start.after(press).register == start.register
 
   claim identical(start.after(press), start)
-}
-
-// This is `play` as an expression, which a claim can use.
-pub fn Sitting.after(take self, move: Move) -> Sitting {
-  @play(move)
-  self
-}
-
-pub spec fn Sitting.after_all(self, moves: [Move]) -> Sitting {
-  last = moves.last() else return self
-  @after_all(moves[..moves.size - 1]).after(last)
-}
-
-// Moves that are added to a saved game are played from where it stood.
-pub proof fn a_saved_game_goes_on(day: Day, saved: [Move], more: [Move]) {
-  claim identical(played(day, saved + more), played(day, saved).after_all(more))
-
-  if more.size > 0 { a_saved_game_goes_on(day, saved, more[..more.size - 1]) }
 }

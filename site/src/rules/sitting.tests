@@ -1,40 +1,8 @@
+import ./replaying { replay }
 import ./samples { challenging, sample_day }
 
 const on_paper = Pair { witch: :agatha, animal: :toad }
 const secret = Pair { witch: :agatha, animal: :cat }
-
-test "the right suspect for a clue brings a confession, for both halves" {
-  sitting = replay(sample_day(), challenging(:agatha, :fear, :cat))
-  expect sitting.confessed_pair(:agatha) == secret and sitting.confessed_pair(:cat) == secret
-  expect sitting.confessed_pair(:toad) is none and sitting.complaints.size == 0
-}
-
-test "a fading habit brings a complaint, even with the right suspect" {
-  day = sample_day()
-  expect judge(day.applicant(:agatha), :appetite, :cat) == :accounted_for(:toad)
-  expect judge(day.applicant(:hester), :fear, :cat) == :accounted_for(:goat)
-
-  sitting = replay(day, challenging(:agatha, :appetite, :cat))
-  expect sitting.uncovered.size == 0 and sitting.complaints.size == 1
-}
-
-test "a habit that the partner on paper has too brings a confession only for a secret partner" {
-  day = sample_day()
-  expect judge(day.applicant(:agatha), :manner, :cat) == :confession
-  expect judge(day.applicant(:agatha), :manner, :adder) == :accounted_for(:toad)
-  expect judge(day.applicant(:hester), :manner, :adder) == :accounted_for(:adder)
-}
-
-test "the same wrong suspect, named twice, is one complaint" {
-  sitting =
-    replay(sample_day(), challenging(:bryony, :fear, :adder) + challenging(:bryony, :fear, :adder))
-  expect sitting.uncovered.size == 0 and sitting.complaints.size == 1
-}
-
-test "a habit can't be challenged before it has been noted" {
-  sitting = replay(sample_day(), challenging(:agatha, :fear, :cat)[1..])
-  expect sitting.uncovered.size == 0 and sitting.complaints.size == 0
-}
 
 test "a new pairing is registered only once it's uncovered, and both halves are free" {
   var sitting = replay(sample_day(), [:stamp(secret), :stamp(on_paper)])
@@ -80,8 +48,4 @@ test "nothing is taken back while the office is closed, or before the first pres
   moves: List<Move> = [:take_back, :stamp(on_paper), :close, :take_back]
   expect replay(sample_day(), moves).register.pairs == [on_paper]
   expect replay(sample_day(), moves + [:reopen, :take_back]).register.pairs == []
-}
-
-test "no moves at all, as from a damaged save, can cause a panic" (moves: List<Move>) {
-  expect replay(sample_day(), moves).register.pairs.size <= 3
 }

@@ -5,6 +5,7 @@ import ../art/portrait { Cameo, Portrait }
 import ../office
 import ../rules/applicant { Applicant }
 import ../rules/cast { Character }
+import ../rules/judging
 import ../rules/sitting { Challenge }
 import ../rules/traits { Habit }
 import ../words/confessions
@@ -24,7 +25,7 @@ pub view ChallengeDialog(applicant: Applicant, habit: Habit, on.close) {
 
   <dialog.Dialog class="challenge" aria-label="Challenge" on.close={on.close()}>
     if @named is some(suspect) {
-      match sitting.judge(applicant, habit.topic, suspect) {
+      match judging.judge(applicant, habit.topic, suspect) {
         :confession => <Confession applicant={applicant}/>
         :accounted_for(partner) => <Complaint
           who={applicant.who}

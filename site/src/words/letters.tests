@@ -1,5 +1,6 @@
+import ../rules/replaying { replay }
 import ../rules/samples { challenging, sample_day }
-import ../rules/sitting { Move, replay }
+import ../rules/sitting { Move }
 
 const caught = challenging(:agatha, :fear, :cat)
 
