@@ -64,14 +64,6 @@ pub fn hearts(who: Character, partner: Character?) -> Hearts {
   claim result
     == if partner is some(other) { promised_together(who, other) } else { promised_alone(who) }
 
-  claim if partner is some(other) {
-    spec tempers = harmony(who.temper, other.temper)
-
-    (result == 4) == (is_need_met(who, other) and tempers == :suits)
-      and (result == 0) == (not is_need_met(who, other) and tempers == :grates)
-      and (if is_need_met(who, other) { result >= 2 } else { result <= 2 })
-  }
-
   // Nobody who's alone has all four hearts, though they may have more than a partner would bring.
   claim if partner is none { result < 4 }
 

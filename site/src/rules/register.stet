@@ -29,9 +29,6 @@ pub fn Register.enter(edit self, pair: Pair) {
 
 pub fn Register.strike(edit self, pair: Pair) {
   claim @pairs == (old @pairs).filter(line => line != pair)
-  claim not @pairs.has(pair)
-  claim every other in old @pairs { other == pair or @pairs.has(other) }
-  claim every other in @pairs { (old @pairs).has(other) }
 
   if @pairs.find(pair) is some(line) { @pairs.remove(line) }
 }

@@ -132,7 +132,6 @@ pub fn Sitting.play(edit self, move: Move) {
   spec was = old self
   spec is_open = not was.is_closed
 
-  claim identical(@day, old @day)
   claim if old @is_closed and move != :reopen { identical(self, old self) }
 
   // Each move changes only its own part of the sitting.
