@@ -2,6 +2,7 @@
 @import "./styles/base.css";
 @import "./styles/portraits.css";
 @import "./styles/manners.css";
+@import "./styles/queue.css";
 @import "./styles/desk.css";
 @import "./styles/register.css";
 @import "./styles/dialogs.css";

@@ -1,36 +1,5 @@
-/* The queue. */
-.queue {
-  display: flex;
-  gap: 0.5rem;
-  margin-block-end: 0.6rem;
-  padding: 0.25rem 0.15rem;
-  overflow-x: auto;
-  border: 0;
-  background: none;
-  box-shadow: none;
-}
-
-.queue [role="tab"] {
-  position: relative;
-  display: grid;
-  flex: 1 0 9.5rem;
-  justify-items: center;
-  gap: 0.1rem;
-  height: auto;
-  padding: 0.4rem 0.5rem 0.25rem;
-  border: 1px solid #ffffff1f;
-  border-radius: 6px;
-  background: var(--wall);
-  box-shadow: none;
-  color: var(--moonlight);
-  font-size: 0.95rem;
-}
-
-.queue [role="tab"]:hover { background: #473760; }
-.queue [role="tab"][aria-selected="true"] { background: var(--paper); color: var(--ink); }
-.ticket-number { position: absolute; inset: 0.25rem auto auto 0.6rem; font-size: 1.2rem; opacity: 0.75; }
-
-/* The desk. */
+/* The desk. Each part ends with its rules for narrow screens. Under 20rem, that's a phone with large
+   type. */
 .floor { display: grid; grid-template-columns: minmax(0, 1fr) 19.5rem; gap: 1rem; align-items: start; }
 
 .desk {
@@ -48,6 +17,16 @@
 .half > .papers { margin-block-end: 0.7rem; }
 .half-animal > .paper { margin-inline: 0.35rem 0.7rem; }
 
+@media (max-width: 68rem) {
+  .floor { grid-template-columns: minmax(0, 1fr); }
+}
+
+@media (max-width: 50rem) {
+  .desk { grid-template-columns: minmax(0, 1fr); }
+  .half > .paper { margin-inline: 0.4rem; padding-inline: 0.6rem; }
+}
+
+/* The stage. */
 .stage {
   position: relative;
   display: flex;
@@ -74,6 +53,15 @@
 .wall .glow { fill: #ffd27a; opacity: 0.16; }
 .wall .flame { fill: #ffcf62; }
 
+@media (max-width: 50rem) {
+  .stage { min-height: 12rem; }
+}
+
+@media (width < 20rem) {
+  .stage .portrait { width: 36%; }
+}
+
+/* The counter, with its nameplate. */
 .counter {
   padding: 0.3rem 0.7rem;
   border-block-start: 4px solid #97643c;
@@ -93,6 +81,7 @@
   color: var(--ink);
 }
 
+/* What's said, at the desk and in a challenge. */
 .speech { position: relative; flex: 1; align-self: center; padding: 0.4rem 0.7rem; }
 
 .bubble {
@@ -125,6 +114,15 @@
 
 @keyframes appear { from { opacity: 0; translate: 0 6px; } }
 
+@media (max-width: 50rem) {
+  .bubble { font-size: 0.95rem; }
+}
+
+@media (width < 20rem) {
+  .speech { padding-inline: 0.4rem; }
+  .bubble { padding-inline: 0.6rem; }
+}
+
 /* The interview. */
 .interview { padding-block: 0.3rem; }
 .question { display: flex; align-items: center; gap: 0.6rem; min-height: 2.35rem; }
@@ -139,6 +137,18 @@
 .whose { border: 1px solid var(--wax); background: none; color: var(--wax); }
 .whose:hover { background: var(--wax); color: white; }
 
+@media (max-width: 50rem) {
+  .question { gap: 0.45rem; min-height: 2.7rem; }
+  .question button { min-height: 2.25rem; }
+  .ask { width: 7.1rem; }
+  .ask svg { display: none; }
+}
+
+@media (width < 20rem) {
+  .question { flex-wrap: wrap; justify-content: space-between; gap: 0.2rem; padding-block: 0.2rem; }
+  .question .note { flex-basis: 100%; order: 1; }
+}
+
 /* The papers. */
 .papers dl {
   display: grid;
@@ -152,44 +162,6 @@
 .papers dt { color: var(--faded-ink); font-size: inherit; font-style: italic; }
 .papers .named { --cameo: 1.3rem; flex-direction: row-reverse; margin-block-end: 0.15rem; }
 
-@media (max-width: 74rem) {
-  .queue { flex-wrap: wrap; }
-  .queue [role="tab"] { --cameo: 1.9rem; flex: 1 1 6rem; align-content: start; font-size: 0.85rem; line-height: 1.2; white-space: normal; }
-}
-
-@media (max-width: 68rem) {
-  .floor { grid-template-columns: minmax(0, 1fr); }
-}
-
-@media (max-width: 50rem) {
-  .desk { grid-template-columns: minmax(0, 1fr); }
-  .half > .paper { margin-inline: 0.4rem; padding-inline: 0.6rem; }
-  .queue { display: grid; grid-template-columns: repeat(4, minmax(0, 1fr)); gap: 0.3rem; }
-  .queue [role="tab"] { --cameo: 1.6rem; padding-inline: 0.15rem; font-size: 0.75rem; }
-  .ticket-number { inset-inline-start: 0.3rem; font-size: 0.9rem; }
-  .queue .ticket-marks { inset: 0.2rem 0.15rem auto auto; gap: 0; }
-  .ticket-marks svg { width: 0.8rem; height: 0.8rem; }
-  .stage { min-height: 12rem; }
-  .bubble { font-size: 0.95rem; }
-  .question { gap: 0.45rem; min-height: 2.7rem; }
-  .question button { min-height: 2.25rem; }
-  .ask { width: 7.1rem; }
-  .ask svg { display: none; }
-}
-
-/* Here a ticket's number and marks don't fit beside its portraits, so they go above them. */
-@media (max-width: 23rem) {
-  .queue [role="tab"] { padding-block-start: 1.4rem; }
-  .queue .ticket-marks { grid-auto-flow: column; inset-block-start: 0.35rem; }
-}
-
-/* A phone with large type. */
 @media (width < 20rem) {
-  .queue { grid-template-columns: repeat(3, minmax(0, 1fr)); }
-  .stage .portrait { width: 36%; }
-  .speech { padding-inline: 0.4rem; }
-  .bubble { padding-inline: 0.6rem; }
-  .question { flex-wrap: wrap; justify-content: space-between; gap: 0.2rem; padding-block: 0.2rem; }
-  .question .note { flex-basis: 100%; order: 1; }
   .papers dl { grid-template-columns: minmax(0, 1fr); row-gap: 0.1rem; }
 }

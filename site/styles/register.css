@@ -38,7 +38,7 @@
 @keyframes thump { from { opacity: 0; scale: 2.2; } }
 
 /* A stamp that's on its way down mustn't widen the page. */
-.pairing, .option { overflow-x: clip; }
+.pairing { overflow-x: clip; }
 
 /* The book keeps its height whatever is in it, so that the page doesn't move under "Take back". */
 .book { container-type: inline-size; border-inline-start: 7px solid var(--wax); }
@@ -68,6 +68,3 @@
   .book :is(ol, .blank) { --row: 2.4rem; }
   .book .forecast b { display: block; }
 }
-
-.ticket-marks { position: absolute; inset: 0.45rem 0.3rem auto auto; display: grid; gap: 0.2rem; color: var(--brass); }
-[aria-selected="true"] .ticket-marks { color: var(--wax); }

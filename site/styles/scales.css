@@ -66,6 +66,7 @@
   align-content: start;
   align-items: center;
   padding: 0.35rem 0.5rem;
+  overflow-x: clip; /* A stamp that's on its way down mustn't widen the Scales. */
   border-radius: 4px;
   background: var(--paper);
   line-height: 1.3;
