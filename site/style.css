@@ -23,9 +23,11 @@
   --baize: #23403c;
   --paper: #f7eed8;
   --paper-dark: #e9dbb9;
+  --new-bond: #f9e4dc;
   --rule: #d2bf95;
   --ink: #2b2030;
   --faded-ink: #66564c;
+  --handwriting: #23408a;
   --moonlight: #efe4cb;
   --brass: #e5bf66;
   --wax: #a12c3c;

@@ -132,7 +132,7 @@
 .ask { flex: none; justify-content: start; width: 8.7rem; border: 1px solid transparent; background: #4a3865; color: #fff7e4; }
 .ask:hover { background: #604a82; }
 .asked .ask { border: 1px solid var(--rule); background: none; color: var(--faded-ink); }
-.note { flex: 1; color: #23408a; font-style: italic; line-height: 1.15; }
+.note { flex: 1; color: var(--handwriting); font-style: italic; line-height: 1.15; }
 .note.secret { color: var(--wax); font-weight: 700; }
 .whose { border: 1px solid var(--wax); background: none; color: var(--wax); }
 .whose:hover { background: var(--wax); color: white; }

@@ -13,7 +13,7 @@ dialog h2:focus, .reason:focus { outline: none; }
 
 .challenge { width: min(44rem, 100vw - 1rem); max-width: none; }
 .challenge > * + * { margin-block-start: 0.6rem; }
-.challenge h2 em { color: #23408a; }
+.challenge h2 em { color: var(--handwriting); }
 .challenge ul { display: grid; gap: 0.25rem; padding: 0; list-style: none; }
 .challenge li { margin: 0; }
 dialog footer { display: flex; flex-wrap: wrap; justify-content: end; gap: 0.5rem; }

@@ -51,6 +51,6 @@
 .letter .heart.full { color: var(--wax); }
 .letter .heart.full svg { fill: currentColor; }
 .signature { font-style: italic; text-align: end; }
-.postscript { padding-block-start: 0.5rem; border-block-start: 1px dashed var(--rule); color: #23408a; }
+.postscript { padding-block-start: 0.5rem; border-block-start: 1px dashed var(--rule); color: var(--handwriting); }
 
 .onward { justify-content: center; padding-block: 2rem; }

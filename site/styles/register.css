@@ -5,7 +5,7 @@
 .next button { width: 100%; }
 
 .pairing { --cameo: 2.1rem; padding-block: 0.55rem; animation: appear 0.3s ease-out; }
-.pairing.new { background: #f9e4dc; }
+.pairing.new { background: var(--new-bond); }
 .pairing header { display: flex; align-items: center; gap: 0.6rem; line-height: 1.15; }
 .pairing h2 { font-size: 1.05rem; line-height: inherit; }
 .pairing footer { display: grid; place-items: center; min-height: 2rem; }
@@ -57,7 +57,7 @@
 
 .book li { display: flex; align-items: center; justify-content: space-between; gap: 0.3rem; min-height: var(--row); margin: 0; }
 @media (forced-colors: active) { .book li { border-block-end: 1px solid; } }
-.book .entry { color: #23408a; font-style: italic; }
+.book .entry { color: var(--handwriting); font-style: italic; }
 .book .forecast { margin-block-start: 0.4rem; font-size: 0.95rem; }
 .book .close { width: 100%; margin-block-start: 0.6rem; }
 .book .close:not(.primary) { background: var(--paper-dark); }

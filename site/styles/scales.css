@@ -48,7 +48,7 @@
 .seat .cameo { border: 3px solid var(--brass); }
 .seat.alone .cameo { border: 2px dotted var(--faded-ink); background: #dcdfe6; }
 .seat small { display: block; color: var(--faded-ink); font-size: 0.85rem; }
-.seat.alone small { color: #23408a; font-weight: 700; }
+.seat.alone small { color: var(--handwriting); font-weight: 700; }
 .figure-of-hearts { white-space: nowrap; }
 
 /* The pairings, and the buttons that change the register. */
@@ -72,7 +72,7 @@
   line-height: 1.3;
 }
 
-.option.new { background: #f9e4dc; }
+.option.new { background: var(--new-bond); }
 .option p { grid-column: 1; }
 .option .kind { color: var(--faded-ink); font-size: 0.85rem; font-style: italic; }
 .share .figure-of-hearts::after { content: " \2665\FE0E" / ""; color: var(--wax); }
